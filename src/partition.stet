@@ -1,0 +1,126 @@
+// One task's part of the log server: its change log, and who may add to it.
+//
+// The coordinator only proposes moves, from reports that are already old. A move happens here,
+// where the real lag is known, and in the same step the old owner loses the right to commit.
+import ./inputs { TaskId }
+import ./policy { Policy, Tick, WorkerId }
+import ./totals { Changes, Totals }
+
+// Counts a task's changes of owner. A bid names the epoch that it means to end, so it can win only
+// once, and not at all after another bid has won.
+pub type Epoch = Size
+
+pub data Bid { epoch: Epoch, position: Size }
+
+pub type Ask = commit(Changes) | fetch(start: Size, count: Size, bid: Bid?)
+
+pub data Request { task: TaskId, worker: WorkerId, sent_at: Tick, ask: Ask }
+
+pub type Health = running | rebuilding | silent
+
+pub data Status {
+  owner: WorkerId,
+  epoch: Epoch,
+  health: Health,
+  end: Size,      // how many records the change log holds
+  arrived: Size,  // how many inputs have arrived, whether or not they've been processed
+}
+
+pub data Reply { asked_at: Tick, status: Status, changes: Changes }
+
+pub type Partition {
+  pub readonly changes: Changes,
+  pub readonly arrived: Size,
+  pub readonly owner: WorkerId,
+  pub readonly epoch: Epoch = 0,
+  heard_at: Tick = 0,       // when the owner sent the newest request that has come
+  is_running: Bool = true,  // whether that request was a commit
+}
+  claim @changes.start == 0
+
+// Starts a task whose owner has already processed `history` inputs.
+pub fn Partition.new(task: TaskId, owner: WorkerId, history: Size) -> Partition {
+  Partition { changes: Totals.new(task).process(history), arrived: history, owner }
+}
+
+pub fn Partition.add_inputs(edit self, count: Size) { @arrived += count }
+
+pub fn Partition.status(self, policy: Policy, now: Tick) -> Status {
+  health = @health(policy, now)
+  Status { owner: @owner, epoch: @epoch, health, end: @changes.end(), arrived: @arrived }
+}
+
+fn Partition.health(self, policy: Policy, now: Tick) -> Health {
+  if now - @heard_at > policy.timeout() { return :silent }
+  if @is_running { :running } else { :rebuilding }
+}
+
+fn Partition.accepts(self, bid: Bid, policy: Policy, now: Tick) -> Bool {
+  if bid.epoch != @epoch { return false }
+  @changes.end() - bid.position <= policy.max_lag or @health(policy, now) is :silent
+}
+
+pub fn Partition.handle(edit self, request: Request, policy: Policy, now: Tick) -> Reply {
+  require request.task == @changes.task
+
+  // A healthy task moves only to a copy within the allowed lag.
+  claim if @owner != old @owner and old @is_running and now - old @heard_at <= policy.timeout() {
+    request.ask is :fetch(_, _, some(bid)) and @changes.end() - bid.position <= policy.max_lag
+  }
+
+  // Any task moves only to the sender of a bid for the current epoch, which that ends.
+  claim if @owner == old @owner {
+    @epoch == old @epoch
+  } else {
+    @owner == request.worker
+      and @epoch == old @epoch + 1
+      and request.ask is :fetch(_, _, some(bid))
+      and bid.epoch == old @epoch
+  }
+
+  // Such a bid always wins if it's within the allowed lag, or the owner has gone silent.
+  claim if request.ask is :fetch(_, _, some(bid)) and bid.epoch == old @epoch {
+    if @changes.end() - bid.position <= policy.max_lag or now - old @heard_at > policy.timeout() {
+      @owner == request.worker
+    }
+  }
+
+  // The log grows exactly when its owner commits, having replayed all that it already holds.
+  claim if request.worker == old @owner
+      and request.ask is :commit(changes)
+      and changes.start == (old @changes).end() {
+    @changes.end() == changes.end()
+  } else {
+    @changes.end() == (old @changes).end()
+  }
+
+  if request.ask is :fetch(_, _, some(bid))
+      and request.worker != @owner
+      and @accepts(bid, policy, now) {
+    @owner = request.worker
+    @epoch += 1
+    @heard_at = request.sent_at
+    @is_running = false
+  }
+
+  if request.worker == @owner { @hear_owner(request) }
+
+  fetched = match request.ask {
+    :commit(_) => Changes.empty(request.task, @changes.end())
+    :fetch(start, count, _) => @changes.between(start, min(start + count, @changes.end()))
+  }
+
+  Reply { asked_at: request.sent_at, status: @status(policy, now), changes: fetched }
+}
+
+fn Partition.hear_owner(edit self, request: Request) {
+  if request.sent_at >= @heard_at {
+    @heard_at = request.sent_at
+    @is_running = request.ask is :commit(_)
+  }
+
+  // A commit that's sent again starts before the end, and so is only added once.
+  if request.ask is :commit(changes) and changes.start == @changes.end() {
+    @changes.append(changes)
+  }
+}

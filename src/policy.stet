@@ -1,0 +1,28 @@
+// The settings that all nodes share. They also share one clock, which counts ticks.
+
+pub type Tick = Size
+pub type WorkerId = Size
+
+// A billion is as large as these can be while products of them still fit in an Int.
+pub type Count = Int where 0 <= it <= 1_000_000_000
+pub type Positive = Int where 1 <= it <= 1_000_000_000
+
+pub data Policy {
+  max_lag: Size = 200,          // how many records a copy may be behind when a healthy task moves
+  budget: Size = 2,             // how many warm-up copies there may be at once
+  replay_rate: Positive = 200,  // how many records a worker can replay in a tick
+  report_every: Positive = 5,   // ticks between reports, and between the coordinator's orders
+  max_delay: Positive = 3,      // ticks that a message may take, unless it's lost
+}
+
+// A request that has had no reply for this long will never get one.
+pub fn Policy.round_trip(self) -> Size { 2 * @max_delay }
+
+// A node that hasn't been heard for longer than this is taken for dead. It leaves time for a few
+// messages in a row to be lost.
+pub fn Policy.timeout(self) -> Size { 4 * max(@report_every, @round_trip()) }
+
+test "the timeout follows the slower of reports and round trips" {
+  expect Policy {}.timeout() == 24
+  expect Policy { report_every: 10 }.timeout() == 40
+}
