@@ -1,0 +1,56 @@
+// The budget of warm-up copies.
+//
+// An order to stop warming can be late or lost, so the budget never relies on one. A worker warms
+// only while it holds an unexpired permit, and a slot is reused only when its last permit expires.
+import ./inputs { TaskId }
+import ./policy { Tick, WorkerId }
+
+// One worker's copy of one task.
+pub data Slot { task: TaskId, worker: WorkerId }
+
+// Allows a copy to warm at the ticks before `until`. Only a Budget can make one.
+pub type Permit { pub readonly slot: Slot, pub readonly until: Tick }
+
+pub type Budget {
+  pub readonly limit: Size,
+  now: Tick = 0,
+  held_until: Map<Slot, Tick> = Map(),
+  issued: ProofOnly<List<Permit>> = proof_only([]),
+}
+  // Every permit that was ever issued has either expired, or is for one of at most `limit` copies.
+  claim @held_until.size <= @limit
+  claim every permit in @issued {
+    permit.until <= @now or (@held_until.get(permit.slot) else 0) >= permit.until
+  }
+
+pub fn Budget.new(limit: Size) -> Budget { Budget { limit } }
+
+// Frees the slots whose permits have all expired.
+pub fn Budget.advance(edit self, now: Tick) {
+  require now >= @now
+  claim @limit == old @limit and @issued == old @issued and @now == now
+  claim every _, until in @held_until { until > now }
+
+  @now = now
+  @held_until.retain((_, until) => until > now)
+}
+
+pub fn Budget.has_room(self) -> Bool { @held_until.size < @limit }
+
+// Issues a permit for the next `ticks` ticks, if the copy already has a slot or one is free.
+pub fn Budget.permit(edit self, slot: Slot, ticks: Size) -> Permit? {
+  claim (result is not none) == ((old @held_until).has(slot) or (old @held_until).size < @limit)
+  claim @limit == old @limit
+  claim if result is some(permit) {
+    permit.slot == slot and permit.until == @now + ticks and @issued == old @issued + [permit]
+  } else {
+    @issued == old @issued
+  }
+
+  if not @held_until.has(slot) and not @has_room() { return none }
+
+  permit = Permit { slot, until: @now + ticks }
+  @held_until[slot] = max(@held_until.get(slot) else 0, permit.until)
+  @issued = proof_only(@issued + [permit])
+  permit
+}
