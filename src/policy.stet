@@ -3,9 +3,9 @@
 pub type Tick = Size
 pub type WorkerId = Size
 
-// A billion is as large as these can be while products of them still fit in an Int.
-pub type Count = Int where 0 <= it <= 1_000_000_000
-pub type Positive = Int where 1 <= it <= 1_000_000_000
+// These are bounded so that a rate times a number of ticks always fits in a Size.
+pub type Count = Int where 0 <= it <= 10_000_000
+pub type Positive = Int where 1 <= it <= 10_000_000
 
 pub data Policy {
   max_lag: Size = 200,          // how many records a copy may be behind when a healthy task moves

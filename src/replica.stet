@@ -1,0 +1,133 @@
+// One worker's copy of one task, and its conversation with the log. It has one request open at a
+// time, and asks again when the reply comes or can no longer come.
+import ./budget { Permit, Slot }
+import ./partition { Ask, Bid, Epoch, Reply, Request, Status }
+import ./policy { Policy, Tick, WorkerId }
+import ./totals { Changes, Totals }
+
+pub type Role =
+  | idle       // It only keeps the state that it has.
+  | warming    // It replays the log while another worker runs the task.
+  | restoring  // It owns the task, and has to replay the rest before it can resume.
+  | running    // It processes input.
+
+// What the coordinator wants of a copy: to warm, to bid for the task, both or neither.
+pub data Order { permit: Permit? = none, bid_for: Epoch? = none }
+
+pub type Replica {
+  pub readonly worker: WorkerId,
+  pub readonly totals: Totals,
+  checkpoint: Totals,  // This is on disk, and is all that survives a crash.
+  fetched: Changes,    // This includes the records that have come and are yet to be replayed.
+  order: Order = Order {},
+  status: Status? = none,
+  asked_at: Tick? = none,
+  uncommitted: Changes? = none,
+}
+
+pub fn Replica.from_disk(worker: WorkerId, take checkpoint: Totals) -> Replica {
+  fetched = Changes.empty(checkpoint.task, checkpoint.position)
+  Replica { worker, totals: checkpoint, checkpoint, fetched }
+}
+
+// A copy that's already running when the simulation starts.
+pub fn Replica.of_owner(take totals: Totals, take status: Status) -> Replica {
+  Replica { ..Replica.from_disk(status.owner, totals), status }
+}
+
+pub fn Replica.save(edit self) { @checkpoint = @totals }
+
+pub fn Replica.crash(edit self) { self = Replica.from_disk(@worker, @checkpoint) }
+
+pub fn Replica.obey(edit self, take order: Order) { @order = order }
+
+pub fn Replica.role(self, now: Tick) -> Role {
+  if @status is some(status) and status.owner == @worker {
+    return if @totals.position < status.end { :restoring } else { :running }
+  }
+
+  slot = Slot { task: @totals.task, worker: @worker }
+  is_permitted = @order.permit is some(permit) and permit.slot == slot and now < permit.until
+  if is_permitted { :warming } else { :idle }
+}
+
+// How far behind this copy is, as far as it knows.
+pub fn Replica.lag(self) -> Int? { (try @status).end - @totals.position }
+
+// Replays at most `limit` records, and returns how many.
+pub fn Replica.replay(edit self, limit: Size, now: Tick) -> Size {
+  claim result <= limit and @totals.position == old @totals.position + result
+
+  // A copy of another worker's task replays only under its own unexpired permit.
+  claim if result > 0 and @status?.owner != @worker {
+    @order.permit is some(permit)
+      and now < permit.until
+      and permit.slot.worker == @worker
+      and permit.slot.task == @totals.task
+  }
+
+  if @role(now) is :idle | :running { return 0 }
+
+  count = min(limit, @fetched.end() - @totals.position)
+  @totals.replay(@fetched, @totals.position + count)
+  count
+}
+
+pub fn Replica.request(edit self, policy: Policy, now: Tick) -> Request? {
+  // It processes input only as the owner, and after replaying the rest of the log.
+  claim if result is some(request) and request.ask is :commit(_) {
+    @status is some(status) and status.owner == @worker and @totals.position >= status.end
+  }
+
+  // A bid says how far this copy has really replayed.
+  claim if result is some(request) and request.ask is :fetch(_, _, some(bid)) {
+    bid.position == @totals.position and request.worker == @worker and request.task == @totals.task
+  }
+
+  if @asked_at is some(asked_at) and now - asked_at < policy.round_trip() { return none }
+
+  ask: Ask = match @role(now) {
+    :running => :commit(@next_commit())
+    :restoring => :fetch(@fetched.end(), @room(policy), none)
+    :warming => :fetch(@fetched.end(), @room(policy), @bid())
+    :idle => :fetch(@fetched.end(), 0, try @bid())
+  }
+
+  @asked_at = now
+  Request { task: @totals.task, worker: @worker, sent_at: now, ask }
+}
+
+// A commit that got no reply is sent again as it was. An empty one shows that the owner is alive.
+fn Replica.next_commit(edit self) -> Changes {
+  status = @status else panic("a running copy has heard from the log")
+  changes = @uncommitted else @totals.process(status.arrived)
+  @uncommitted = changes
+  changes
+}
+
+fn Replica.bid(self) -> Bid? {
+  Bid { epoch: try @order.bid_for, position: @totals.position }
+}
+
+// Keeps two round trips of work in hand, so that replaying needn't wait for the network.
+fn Replica.room(self, policy: Policy) -> Size {
+  2 * policy.round_trip() * policy.replay_rate - (@fetched.end() - @totals.position)
+}
+
+pub fn Replica.receive(edit self, take reply: Reply) {
+  // Anything else is a duplicate, or answers a request from before a crash.
+  if @asked_at != reply.asked_at { return }
+
+  @asked_at = none
+  @status = reply.status
+  if @uncommitted.take() is some(changes) {
+    // If the commit didn't end the log, this copy will have to replay what did.
+    if reply.status.owner == @worker and reply.status.end == changes.end() {
+      @totals.replay(changes, changes.end())
+      @fetched = Changes.empty(@totals.task, @totals.position)
+    }
+  } else {
+    @fetched = @fetched.between(@totals.position, @fetched.end())
+    @fetched.append(reply.changes)
+  }
+}

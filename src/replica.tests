@@ -1,0 +1,85 @@
+import ./budget { Budget }
+import ./partition { Partition }
+
+const rules = Policy { max_lag: 10, replay_rate: 5 }
+
+// Worker 0 runs the task, which has 100 records, and worker 1 has an empty copy.
+type Bench { log: Partition, owner: Replica, newcomer: Replica }
+
+fn Bench.new() -> Bench {
+  log = Partition.new(0, 0, 100)
+  var totals = Totals.new(0)
+  totals.replay(log.changes, 100)
+  owner = Replica.of_owner(totals, log.status(rules, 0))
+  Bench { log, owner, newcomer: Replica.from_disk(1, Totals.new(0)) }
+}
+
+fn exchange(edit replica: Replica, edit log: Partition, now: Tick) {
+  if replica.request(rules, now) is some(request) {
+    replica.receive(log.handle(request, rules, now))
+  }
+}
+
+fn permit_until(until: Tick) -> Permit? {
+  var budget = Budget.new(1)
+  budget.permit(Slot { task: 0, worker: 1 }, until)
+}
+
+test "a copy warms only until its permit expires" {
+  var bench = Bench.new()
+  expect bench.newcomer.request(rules, 0) is none
+  bench.newcomer.obey(Order { permit: permit_until(3) })
+  exchange(edit bench.newcomer, edit bench.log, 1)
+  expect bench.newcomer.replay(5, now: 2) == 5
+  expect bench.newcomer.replay(5, now: 3) == 0
+  expect bench.newcomer.role(3) == :idle
+}
+
+test "a new owner resumes only after the last record, and the old one then stops" {
+  var bench = Bench.new()
+  bench.newcomer.obey(Order { permit: permit_until(99), bid_for: 0 })
+  exchange(edit bench.newcomer, edit bench.log, 1)
+  expect bench.newcomer.replay(100, now: 1) == 60
+  exchange(edit bench.newcomer, edit bench.log, 2)
+  expect bench.newcomer.role(2) == :warming
+  expect bench.newcomer.replay(30, now: 2) == 30
+  exchange(edit bench.newcomer, edit bench.log, 3)
+  expect bench.newcomer.replay(9, now: 3) == 9
+  expect bench.newcomer.role(3) == :restoring
+  expect bench.newcomer.replay(9, now: 4) == 1
+  expect bench.newcomer.role(4) == :running
+  expect bench.newcomer.totals.by_key == bench.owner.totals.by_key
+
+  exchange(edit bench.owner, edit bench.log, 4)
+  expect bench.owner.role(4) == :idle
+}
+
+test "a commit whose reply is lost is sent again, and counts once" {
+  var bench = Bench.new()
+  bench.log.add_inputs(7)
+  exchange(edit bench.owner, edit bench.log, 0)
+  request = bench.owner.request(rules, 1) else panic("it has input to commit")
+  _ = bench.log.handle(request, rules, 2)
+  expect bench.owner.request(rules, 6) is none
+  expect bench.owner.totals.position == 100
+
+  exchange(edit bench.owner, edit bench.log, 7)
+  expect bench.owner.totals.position == 107 and bench.log.changes.end() == 107
+  expect bench.owner.role(7) == :running
+}
+
+test "after a crash the owner replays only what came after its checkpoint" {
+  var bench = Bench.new()
+  bench.log.add_inputs(7)
+  for now in 0..2 { exchange(edit bench.owner, edit bench.log, now) }
+  bench.owner.save()
+  bench.log.add_inputs(3)
+  for now in 2..4 { exchange(edit bench.owner, edit bench.log, now) }
+  bench.owner.crash()
+  expect bench.owner.totals.position == 107 and bench.owner.role(4) == :idle
+
+  bench.owner.obey(Order { bid_for: 0 })
+  for now in 4..6 { exchange(edit bench.owner, edit bench.log, now) }
+  expect bench.owner.replay(100, now: 6) == 3
+  expect bench.owner.role(6) == :running
+}
