@@ -8,11 +8,12 @@ pub type Count = Int where 0 <= it <= 10_000_000
 pub type Positive = Int where 1 <= it <= 10_000_000
 
 pub data Policy {
-  max_lag: Size = 200,          // how many records a copy may be behind when a healthy task moves
-  budget: Size = 2,             // how many warm-up copies there may be at once
+  max_lag: Size = 200,  // how many records a copy may be behind when a healthy task moves
+  budget: Size = 2,  // how many warm-up copies there may be at once
   replay_rate: Positive = 200,  // how many records a worker can replay in a tick
-  report_every: Positive = 5,   // ticks between reports, and between the coordinator's orders
-  max_delay: Positive = 3,      // ticks that a message may take, unless it's lost
+  report_every: Positive = 5,  // ticks between reports, and between the coordinator's orders
+  checkpoint_every: Positive = 50,  // ticks between saves of a worker's state to its disk
+  max_delay: Positive = 3,  // ticks that a message may take, unless it's lost
 }
 
 // A request that has had no reply for this long will never get one.

@@ -1,0 +1,85 @@
+// A worker keeps a copy of each task that it has ever run or warmed, and shares its replay rate
+// among them.
+import ./inputs { TaskId }
+import ./partition { Reply, Request }
+import ./policy { Policy, Tick, WorkerId }
+import ./replica { Order, Replica, Role }
+import ./totals { Totals }
+
+// All that the coordinator wants of one worker. These replace any older orders.
+pub data Orders { sent_at: Tick, by_task: Map<TaskId, Order> }
+
+// How far each of a worker's copies has got, including those that are only left on its disk.
+pub data LagReport { worker: WorkerId, sent_at: Tick, positions: Map<TaskId, Size> }
+
+// What a worker did in one tick.
+pub data Work {
+  requests: List<Request> = [],
+  report: LagReport? = none,
+  warmed: Size = 0,    // records replayed by warm-up copies
+  restored: Size = 0,  // records replayed by owners, while their tasks waited
+}
+
+pub type Worker {
+  pub readonly id: WorkerId,
+  pub readonly replicas: Map<TaskId, Replica>,
+  orders_sent_at: Tick = 0,
+}
+
+pub fn Worker.new(id: WorkerId, replicas: [Replica]) -> Worker {
+  Worker { id, replicas: Map.of(replicas, each => (each.totals.task, each)) }
+}
+
+pub fn Worker.crash(edit self) {
+  for _, edit each in @replicas { each.crash() }
+  @orders_sent_at = 0
+}
+
+pub fn Worker.lose_disk(edit self) { self = Worker.new(@id, []) }
+
+pub fn Worker.obey(edit self, orders: Orders) {
+  if orders.sent_at < @orders_sent_at { return }
+
+  @orders_sent_at = orders.sent_at
+  for _, edit each in @replicas { each.obey(Order {}) }
+  for task, order in orders.by_task {
+    @replicas.get_or_insert(task, Replica.from_disk(@id, Totals.new(task))).obey(order)
+  }
+}
+
+pub fn Worker.receive(edit self, take reply: Reply) {
+  // The copy is missing if the disk was lost after it asked.
+  if edit @replicas.get(reply.changes.task) is some(asker) { asker.receive(reply) }
+}
+
+pub fn Worker.step(edit self, policy: Policy, now: Tick) -> Work {
+  // A task that is down comes before any warm-up.
+  restored = @replay(:restoring, policy.replay_rate, now)
+  warmed = @replay(:warming, policy.replay_rate - restored, now)
+
+  var work = Work { warmed, restored }
+  for _, edit each in @replicas {
+    if each.request(policy, now) is some(request) { work.requests.push(request) }
+    if now % policy.checkpoint_every == 0 { each.save() }
+  }
+
+  if now % policy.report_every == 0 { work.report = @report(now) }
+  work
+}
+
+// Replays at most `limit` records among the copies with this role, and returns how many. The copy
+// that's nearest to the end goes first, so that each finishes as early as it can.
+fn Worker.replay(edit self, role: Role, limit: Size, now: Tick) -> Size {
+  queue = @replicas.filter_map((task, each) => {
+    if each.role(now) == role { (try each.lag(), task) } else { none }
+  })
+
+  var count = 0
+  for (_, task) in queue.sorted() { count += @replicas[task].replay(limit - count, now) }
+  count
+}
+
+fn Worker.report(self, now: Tick) -> LagReport {
+  positions = Map.of_pairs(@replicas.map((task, each) => (task, each.totals.position)))
+  LagReport { worker: @id, sent_at: now, positions }
+}
