@@ -1,0 +1,65 @@
+// Each task has 1,000 records, and none of the workers has reported a copy.
+fn view_of(owners: [WorkerId], alive: [WorkerId]) -> View {
+  View {
+    tasks: owners.map(owner => {
+      Status { owner, epoch: 0, health: :running, end: 1000, arrived: 1000 }
+    }),
+    positions: Map.of(alive, worker => (worker, Map<TaskId, Size>())),
+  }
+}
+
+fn all_moves(view: View) -> List<(TaskId, WorkerId)> {
+  var plan = Plan.new(view)
+  while plan.cheapest_move(view) is some(move) {
+    expect plan.is_useful(view, move)
+    plan.add(move)
+  }
+
+  plan.moves.values().map(move => (move.task, move.to))
+}
+
+test "an even load is left alone, and a new worker gets just its share" {
+  expect all_moves(view_of([0, 0, 1, 1, 1], alive: [0, 1])) == []
+  expect all_moves(view_of([0, 0, 0, 1, 1, 1], alive: [0, 1, 2])) == [(0, 2), (3, 2)]
+}
+
+test "tasks go back to the disk that has them before any is warmed from nothing" {
+  var view = view_of([0, 0, 0, 0, 0, 0], alive: [0, 1, 2])
+  view.positions[2] = Map.of_pairs([(0, 700), (4, 900)])
+  expect all_moves(view) == [(4, 2), (0, 2), (1, 1), (2, 1)]
+}
+
+test "a move is dropped once it has happened, or its worker has gone, or it wouldn't help" {
+  view = view_of([0, 0, 0, 1], alive: [0, 1])
+  plan = Plan.new(view)
+  expect plan.is_useful(view, Move { task: 0, epoch: 0, to: 1 })
+  expect not plan.is_useful(view, Move { task: 0, epoch: 1, to: 1 })
+  expect not plan.is_useful(view, Move { task: 0, epoch: 0, to: 2 })
+  expect not plan.is_useful(view, Move { task: 3, epoch: 0, to: 0 })
+}
+
+test "a silent owner's task goes to the best copy, even on a busier worker" {
+  var view = view_of([0, 0, 9], alive: [0, 1])
+  view.tasks[2].health = :silent
+  expect Plan.new(view).runners[2] == 1
+  view.positions[0][2] = 400
+  expect Plan.new(view).runners[2] == 0
+}
+
+test "tasks that have to be rebuilt are spread out, so that they rebuild side by side" {
+  var view = view_of([9, 9, 0, 0, 0], alive: [0, 1])
+  for task in 0..2 { view.tasks[task].health = :silent }
+  runners = Plan.new(view).runners
+  expect runners[0] == 1 and runners[1] == 0
+}
+
+test "a task stays with an owner that only the coordinator can't hear" {
+  view = view_of([9, 9], alive: [0])
+  expect Plan.new(view).runners.is_empty() and all_moves(view) == []
+}
+
+test "with no worker alive there is nothing to plan" {
+  var view = view_of([9], alive: [])
+  view.tasks[0].health = :silent
+  expect Plan.new(view).runners.is_empty() and all_moves(view) == []
+}
