@@ -1,0 +1,96 @@
+// The coordinator reads reports and sends orders. Each round's orders are complete, so a round that
+// is lost is made up for by the next.
+import ./budget { Budget, Permit, Slot }
+import ./inputs { TaskId }
+import ./partition { Status }
+import ./plan { Move, Plan, View }
+import ./policy { Policy, Tick, WorkerId }
+import ./replica { Order }
+import ./worker { LagReport, Orders }
+
+// The log server's report, which has the status of every task.
+pub data LogReport { sent_at: Tick, tasks: List<Status> }
+
+pub type Coordinator {
+  budget: Budget,
+  log_report: LogReport? = none,
+  lag_reports: Map<WorkerId, LagReport> = Map(),
+  moves: List<Move> = [],  // These are being warmed for.
+}
+
+pub fn Coordinator.new(policy: Policy) -> Coordinator {
+  Coordinator { budget: Budget.new(policy.budget) }
+}
+
+pub fn Coordinator.read_log_report(edit self, take report: LogReport) {
+  if @log_report is some(newest) and newest.sent_at > report.sent_at { return }
+  @log_report = report
+}
+
+pub fn Coordinator.read_lag_report(edit self, take report: LagReport) {
+  if @lag_reports.get(report.worker) is some(newest) and newest.sent_at > report.sent_at { return }
+  @lag_reports[report.worker] = report
+}
+
+// Returns the orders for each worker that seems to be alive.
+pub fn Coordinator.round(edit self, policy: Policy, now: Tick) -> Map<WorkerId, Orders> {
+  view = @view(policy, now) else return Map()
+  var plan = Plan.new(view)
+  permits = @plan_moves(edit plan, view, policy, now)
+
+  var orders = Map.of(view.positions.keys(), id => (id, Orders { sent_at: now, by_task: Map() }))
+
+  // An owner is told to bid too, which is how it finds its tasks again after a restart.
+  for task, runner in plan.runners {
+    orders[runner].by_task[task] = Order { bid_for: view.tasks[task].epoch }
+  }
+
+  for task, move in plan.moves {
+    bid_for = if view.lag(task, move.to) <= policy.max_lag { some(move.epoch) } else { none }
+    orders[move.to].by_task[task] = Order { permit: permits[task], bid_for }
+  }
+
+  orders
+}
+
+fn Coordinator.view(self, policy: Policy, now: Tick) -> View? {
+  var positions = Map<WorkerId, Map<TaskId, Size>>()
+  for id, report in @lag_reports {
+    if now - report.sent_at <= policy.timeout() { positions[id] = report.positions }
+  }
+
+  View { tasks: (try @log_report).tasks, positions }
+}
+
+// Carries on with the moves that are still useful, and then starts more while the budget lasts.
+fn Coordinator.plan_moves(
+  edit self,
+  edit plan: Plan,
+  view: View,
+  policy: Policy,
+  now: Tick,
+) -> Map<TaskId, Permit> {
+  @budget.advance(now)
+  var permits = Map<TaskId, Permit>()
+  for move in copy @moves {
+    if plan.is_useful(view, move) {
+      permits[move.task] = @permit(move, policy) else panic("a permit outlasts a round")
+      plan.add(move)
+    }
+  }
+
+  while @budget.has_room() and plan.cheapest_move(view) is some(move) {
+    permits[move.task] = @permit(move, policy) else panic("the budget has room")
+    plan.add(move)
+  }
+
+  @moves = plan.moves.values()
+  permits
+}
+
+// A permit lasts just long enough for warming to go on when one round's orders are lost. A longer
+// one would keep its slot from the next warm-up for longer.
+fn Coordinator.permit(edit self, move: Move, policy: Policy) -> Permit? {
+  ticks = 2 * policy.report_every + policy.max_delay
+  @budget.permit(Slot { task: move.task, worker: move.to }, ticks)
+}

@@ -1,0 +1,77 @@
+const rules = Policy { max_lag: 10, budget: 1 }
+
+// Worker 0 has four tasks of 100 records each, and worker 1 is new.
+type Bench {
+  coordinator: Coordinator = Coordinator.new(rules),
+  tasks: List<Status>,
+  newcomer: Map<TaskId, Size>? = some(Map()),  // This is none while it's down.
+  now: Tick = 0,
+}
+
+fn Bench.new() -> Bench {
+  Bench {
+    tasks: List.filled(4, Status { owner: 0, epoch: 0, health: :running, end: 100, arrived: 100 }),
+  }
+}
+
+// Runs a round, and describes the orders for worker 1.
+fn Bench.round(edit self) -> Text {
+  @now += rules.report_every
+  @coordinator.read_log_report(LogReport { sent_at: @now, tasks: @tasks })
+  @coordinator.read_lag_report(LagReport { worker: 0, sent_at: @now, positions: Map() })
+  if @newcomer is some(positions) {
+    @coordinator.read_lag_report(LagReport { worker: 1, sent_at: @now, positions })
+  }
+
+  all_orders = @coordinator.round(rules, @now)
+  orders = all_orders.get(1) else return "dead"
+  var words = List<Text>()
+  for task, order in orders.by_task {
+    if order.permit is not none { words.push("warm {task}") }
+    if order.bid_for is not none { words.push("bid {task}") }
+  }
+
+  words.join(", ")
+}
+
+test "a copy is told to bid once it's reported to be within the allowed lag" {
+  var bench = Bench.new()
+  expect bench.round() == "warm 0"
+  bench.newcomer = Map.of_pairs([(0, 89)])
+  expect bench.round() == "warm 0"
+  bench.newcomer = Map.of_pairs([(0, 90)])
+  expect bench.round() == "warm 0, bid 0"
+}
+
+test "the next warm-up waits until the last one's permit has expired" {
+  var bench = Bench.new()
+  expect bench.round() == "warm 0"
+  bench.tasks[0] = Status { ..bench.tasks[0], owner: 1, epoch: 1 }
+  expect bench.round() == "bid 0"
+  expect bench.round() == "bid 0"
+  expect bench.round() == "bid 0, warm 1"
+}
+
+test "a worker that stops reporting is given up after the timeout" {
+  var bench = Bench.new()
+  expect bench.round() == "warm 0"
+  bench.newcomer = none
+  for _ in 0..4 { expect bench.round() == "warm 0" }
+  expect bench.round() == "dead"
+}
+
+test "a report that was overtaken is ignored" {
+  var bench = Bench.new()
+  _ = bench.round()
+  bench.coordinator.read_log_report(LogReport { sent_at: 4, tasks: [] })
+  positions: Map<TaskId, Size> = Map.of_pairs([(0, 100)])
+  bench.coordinator.read_lag_report(LagReport { worker: 1, sent_at: 4, positions })
+  view = bench.coordinator.view(rules, 5) else panic("the log has reported")
+  expect view.lag(0, 1) == 100
+}
+
+test "it gives no orders before the log has reported" {
+  var coordinator = Coordinator.new(rules)
+  coordinator.read_lag_report(LagReport { worker: 0, sent_at: 0, positions: Map() })
+  expect coordinator.round(rules, 5).is_empty()
+}
