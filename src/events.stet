@@ -1,0 +1,85 @@
+// What happens to the workers' machines during a run, written as in `join@50` or `crash:2@300`.
+import ./policy { Tick, WorkerId }
+
+pub table Action | story: Str {
+  crash          | "crashes"
+  wipe           | "crashes and loses its disk"
+  restart        | "restarts"
+  cut            | "is cut off from the network"
+  heal           | "is back on the network"
+}
+
+pub type Change = join | on(worker: WorkerId, action: Action)
+pub data Event { at: Tick, change: Change }
+
+pub Event is Shown {
+  fn text(self) -> Text {
+    match @change {
+      :join => "join@{@at}"
+      :on(worker, action) => "{action.name}:{worker}@{@at}"
+    }
+  }
+}
+
+pub Event is FromText {
+  misfit = "must be join@TICK, or crash, wipe, restart, cut or heal and then :WORKER@TICK"
+
+  fn read(text: Str) -> Event? {
+    (what, tick) = text.cut('@')
+    at = try read_size(try tick)
+    if what == "join" { return Event { at, change: :join } }
+
+    (name, worker) = what.cut(':')
+    Event { at, change: :on(try read_size(try worker), try Action.from_name(name)) }
+  }
+}
+
+fn read_size(digits: Str) -> Size? { Size.of(try digits.parse_digits(10)) }
+
+pub data Machine { is_up: Bool = true, is_connected: Bool = true }
+
+pub fn Machine.is_working(self) -> Bool { @is_up and @is_connected }
+
+// Returns none if the action makes no sense, as with a restart of a machine that's up.
+pub fn Machine.after(self, action: Action) -> Machine? {
+  match action {
+    :crash => if @is_up { Machine { ..self, is_up: false } } else { none }
+    :wipe => Machine { ..self, is_up: false }
+    :restart => if @is_up { none } else { Machine { ..self, is_up: true } }
+    :cut => if @is_connected { Machine { ..self, is_connected: false } } else { none }
+    :heal => if @is_connected { none } else { Machine { ..self, is_connected: true } }
+  }
+}
+
+pub table Reason | message: Str {
+  too_late       | "the run has ended by then"
+  no_such_worker | "there is no such worker by then (they are numbered from 0)"
+  no_effect      | "the worker is already in that state"
+}
+
+pub data BadEvent { event: Event, reason: Reason }
+
+// Events in the order of their ticks, each of which makes sense when its turn comes.
+pub type Script {
+  pub readonly workers: Size,  // how many there are at the start
+  pub readonly ticks: Size,
+  pub readonly events: List<Event>,
+}
+
+// Events at the same tick keep the order that they're given in.
+pub fn Script.new(workers: Size, ticks: Size, events: [Event]) -> Script {
+  script = Script { workers, ticks, events: events.sorted_by(event => event.at) }
+  var machines = List.filled(workers, Machine {})
+  for event in script.events {
+    if event.at >= ticks { fail BadEvent { event, reason: :too_late } }
+    match event.change {
+      :join => machines.push(Machine {})
+      :on(worker, action) => {
+        machine = machines.get(worker) else fail BadEvent { event, reason: :no_such_worker }
+        machines[worker] = machine.after(action) else fail BadEvent { event, reason: :no_effect }
+      }
+    }
+  }
+
+  script
+}
