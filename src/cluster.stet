@@ -1,0 +1,202 @@
+// The simulated cluster. Its nodes are the workers, the coordinator and the log server, and they
+// learn about each other only through the network.
+import ./coordinator { Coordinator, LogReport }
+import ./events { Event, Machine, Script }
+import ./inputs { TaskId }
+import ./network { Faults, Network }
+import ./partition { Health, Partition, Reply, Request }
+import ./policy { Policy, Tick, WorkerId }
+import ./replica { Replica }
+import ./totals { Totals }
+import ./worker { LagReport, Orders, Worker }
+
+pub data Scenario {
+  script: Script,
+  tasks: Size,
+  history: Size,     // inputs that each task has processed before tick 0
+  input_rate: Size,  // inputs that arrive for each task in a tick
+  policy: Policy,
+  faults: Faults = Faults {},
+  seed: Int = 1,
+}
+
+type Message =
+  | request(Request)
+  | reply(to: WorkerId, Reply)
+  | lag_report(LagReport)
+  | log_report(LogReport)
+  | orders(to: WorkerId, Orders)
+
+// The worker that sends or receives the message.
+fn Message.worker(self) -> WorkerId? {
+  match self {
+    :request(request) => request.worker
+    :lag_report(report) => report.worker
+    :reply(to, _) | :orders(to, _) => to
+    :log_report(_) => none
+  }
+}
+
+// A change of owner, with the task's health just before it.
+pub data Handover { task: TaskId, from: WorkerId, to: WorkerId, lag: Size, health: Health }
+
+// What happened in one tick.
+pub data Step {
+  at: Tick,
+  events: List<Event> = [],
+  handovers: List<Handover> = [],
+  warmed: Size = 0,
+  restored: Size = 0,
+}
+
+pub type Cluster {
+  pub readonly scenario: Scenario,
+  pub readonly partitions: List<Partition>,
+  pub readonly workers: List<Worker>,
+  pub readonly machines: List<Machine>,
+  coordinator: Coordinator,
+  network: Network<Message>,
+  now: Tick = 0,
+  events_done: Size = 0,
+}
+
+// The tasks start out running, and dealt evenly among the first workers.
+pub fn Cluster.new(scenario: Scenario) -> Cluster {
+  count = scenario.script.workers
+  partitions =
+    List.filled_by(scenario.tasks, task => { Partition.new(task, task % count, scenario.history) })
+
+  var replicas = List.filled(count, List<Replica>())
+  for task, each in partitions {
+    var totals = Totals.new(task)
+    totals.replay(each.changes, scenario.history)
+    replicas[each.owner].push(Replica.of_owner(totals, each.status(scenario.policy, 0)))
+  }
+
+  Cluster {
+    scenario,
+    partitions,
+    workers: List.filled_by(count, id => Worker.new(id, replicas[id])),
+    machines: List.filled(count, Machine {}),
+    coordinator: Coordinator.new(scenario.policy),
+    network: Network<Message>.new(scenario.seed, scenario.policy.max_delay, scenario.faults),
+  }
+}
+
+// Runs one tick.
+pub fn Cluster.step(edit self) -> Step {
+  var step = Step { at: @now }
+  while @scenario.script.events.get(@events_done) is some(event) and event.at == @now {
+    step.events.push(event)
+    @events_done += 1
+  }
+
+  for event in step.events { @apply(event) }
+  for edit each in @partitions { each.add_inputs(@scenario.input_rate) }
+
+  for message in @network.deliver(@now) {
+    if @is_connected(message) { @deliver(message, edit step) }
+  }
+
+  for id in 0..@workers.size {
+    if @machines[id].is_up { @run_worker(id, edit step) }
+  }
+
+  if @now % @scenario.policy.report_every == 0 { @run_round() }
+  @now += 1
+  step
+}
+
+fn Cluster.apply(edit self, event: Event) {
+  match event.change {
+    :join => {
+      @workers.push(Worker.new(@workers.size, []))
+      @machines.push(Machine {})
+    }
+    :on(id, action) => {
+      @machines[id] = @machines[id].after(action) else panic("a Script's events make sense")
+      match action {
+        :crash => @workers[id].crash()
+        :wipe => @workers[id].lose_disk()
+        :restart | :cut | :heal => {}
+      }
+    }
+  }
+}
+
+fn Cluster.is_connected(self, message: Message) -> Bool {
+  id = message.worker() else return true
+  @machines[id].is_connected
+}
+
+fn Cluster.send(edit self, take message: Message) {
+  if @is_connected(message) { @network.send(message, @now) }
+}
+
+// What a worker sent before it crashed still arrives.
+fn Cluster.deliver(edit self, message: Message, edit step: Step) {
+  match message {
+    :request(request) => @serve(request, edit step)
+    :reply(to, reply) => if @machines[to].is_up { @workers[to].receive(reply) }
+    :orders(to, orders) => if @machines[to].is_up { @workers[to].obey(orders) }
+    :lag_report(report) => @coordinator.read_lag_report(report)
+    :log_report(report) => @coordinator.read_log_report(report)
+  }
+}
+
+fn Cluster.serve(edit self, request: Request, edit step: Step) {
+  before = @partitions[request.task].status(@scenario.policy, @now)
+  reply = @partitions[request.task].handle(request, @scenario.policy, @now)
+  if reply.status.owner != before.owner {
+    :fetch(_, _, some(bid)) = request.ask else panic("only a bid moves a task")
+    step.handovers.push(Handover {
+      task: request.task,
+      from: before.owner,
+      to: request.worker,
+      lag: before.end - bid.position,
+      health: before.health,
+    })
+  }
+
+  @send(:reply(request.worker, reply))
+}
+
+fn Cluster.run_worker(edit self, id: WorkerId, edit step: Step) {
+  work = @workers[id].step(@scenario.policy, @now)
+  step.warmed += work.warmed
+  step.restored += work.restored
+  for request in work.requests { @send(:request(request)) }
+  if work.report is some(report) { @send(:lag_report(report)) }
+}
+
+fn Cluster.run_round(edit self) {
+  tasks = @partitions.map(each => each.status(@scenario.policy, @now))
+  @send(:log_report(LogReport { sent_at: @now, tasks }))
+  for id, orders in @coordinator.round(@scenario.policy, @now) { @send(:orders(id, orders)) }
+}
+
+// The copy that's processing the task's input, or none while the task is down.
+pub fn Cluster.running_copy(self, task: TaskId) -> read Replica? {
+  owner = @partitions[task].owner
+  held = try @workers[owner].replicas.get(task)
+  if @machines[owner].is_working() and held.role(@now - 1) is :running { held } else { none }
+}
+
+// The copies that their workers were warming in the last tick, whatever the coordinator believes.
+pub fn Cluster.warming_copies(self) -> List<(TaskId, WorkerId)> {
+  var found = List<(TaskId, WorkerId)>()
+  for id, each in @workers {
+    for task, held in each.replicas {
+      if held.role(@now - 1) is :warming { found.push((task, id)) }
+    }
+  }
+
+  found
+}
+
+// How many tasks each worker owns, or none for a worker that is down or cut off.
+pub fn Cluster.loads(self) -> List<Size?> {
+  var counts = List.filled(@workers.size, 0)
+  for each in @partitions { counts[each.owner] += 1 }
+  List.filled_by(counts.size, id => if @machines[id].is_working() { counts[id] } else { none })
+}

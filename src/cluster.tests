@@ -1,0 +1,231 @@
+// These tests watch whole clusters from outside, and check the rules in NOTES.md at every tick.
+import random
+import ./events { Action, Change }
+import ./inputs { input_at, key_count }
+import ./network { Percent }
+
+type Watcher {
+  cluster: Cluster,
+  sums: List<List<[Int; key_count]>>,  // For each task, the totals after each number of inputs.
+  moved_at_end: List<Size>,            // For each task, the size of its log when it last moved.
+  handovers: List<Handover> = [],
+  downtime: Size = 0,
+  replayed: Size = 0,
+}
+
+fn Watcher.new(scenario: Scenario) -> Watcher {
+  Watcher {
+    cluster: Cluster.new(scenario),
+    sums: List.filled(scenario.tasks, [[0; key_count]]),
+    moved_at_end: List.filled(scenario.tasks, 0),
+  }
+}
+
+fn Watcher.plain_totals(edit self, task: TaskId, count: Size) -> [Int; key_count] {
+  edit sums = @sums[task]
+  while sums.size <= count {
+    input = input_at(task, sums.size - 1)
+    var next = sums[sums.size - 1]
+    next[input.key] += input.amount
+    sums.push(next)
+  }
+
+  sums[count]
+}
+
+// For each worker, how far each of its copies has got.
+fn Cluster.positions(self) -> List<Map<TaskId, Size>> {
+  @workers.map(each => {
+    Map.of_pairs(each.replicas.map((task, held) => (task, held.totals.position)))
+  })
+}
+
+// Whether the worker crashed too recently for all that it had sent to have arrived.
+fn Cluster.has_just_crashed(self, id: WorkerId) -> Bool {
+  @scenario.script.events.any(event => {
+    event.change is :on(worker, :crash | :wipe)
+      and worker == id
+      and 0 < @now - event.at <= @scenario.policy.max_delay
+  })
+}
+
+fn Watcher.step(edit self) {
+  rules = @cluster.scenario.policy
+  tasks = @cluster.scenario.tasks
+  positions = @cluster.positions()
+  was_running =
+    List.filled_by(tasks, task => @cluster.now == 0 or @cluster.running_copy(task) is not none)
+  step = @cluster.step()
+  @handovers.extend(step.handovers)
+  @replayed += step.warmed + step.restored
+
+  expect @cluster.warming_copies().size <= rules.budget
+
+  // Unless messages are lost, a task that was really running always counts as healthy. One that has
+  // just come back on the network may not have been heard yet.
+  is_reliable = @cluster.scenario.faults.loss == 0
+    and not @cluster.scenario.script.events.any(event => event.change is :on(_, :heal))
+
+  for moved in step.handovers {
+    end = @cluster.partitions[moved.task].changes.end()
+    @moved_at_end[moved.task] = end
+    is_healthy = moved.health is :running or (is_reliable and was_running[moved.task])
+    if is_healthy and not @cluster.has_just_crashed(moved.to) {
+      expect end - (positions[moved.to].get(moved.task) else 0) <= rules.max_lag
+    }
+  }
+
+  for task in 0..tasks {
+    totals = @cluster.running_copy(task)?.totals else {
+      @downtime += 1
+      continue
+    }
+
+    expect totals.by_key == @plain_totals(task, totals.position)
+
+    // A task that resumes after a move has replayed all that the log held when it moved.
+    expect totals.position >= @moved_at_end[task]
+  }
+}
+
+fn Watcher.run(edit self, ticks: Size) {
+  for _ in 0..ticks { @step() }
+}
+
+fn Watcher.expect_settled(self) {
+  loads = @cluster.loads().filter_map(load => load)
+  expect loads.all(a => loads.all(b => a - b <= 1))
+  expect @cluster.warming_copies().is_empty()
+
+  // Every task runs, and no input has waited more than two round trips to be committed.
+  scenario = @cluster.scenario
+  for task, each in @cluster.partitions {
+    expect @cluster.running_copy(task) is not none
+    waiting = each.arrived - each.changes.end()
+    expect waiting <= 2 * scenario.policy.round_trip() * scenario.input_rate
+  }
+}
+
+fn scenario_of(words: Str) -> Scenario {
+  events = words.words().map(word => Event.read(word) else panic("not an event"))
+  Scenario {
+    script: Script.new(2, 1000, events) catch e { panic("{e.event} can't happen") },
+    tasks: 6,
+    history: 2000,
+    input_rate: 1,
+    policy: Policy { max_lag: 20, budget: 1, replay_rate: 40, checkpoint_every: 10 },
+  }
+}
+
+fn settle(scenario: Scenario) -> Watcher {
+  var watcher = Watcher.new(scenario)
+  watcher.run(400)
+  watcher.expect_settled()
+  watcher
+}
+
+test "when nothing happens, nothing moves or stops" {
+  watcher = settle(scenario_of(""))
+  expect watcher.handovers.is_empty() and watcher.downtime == 0 and watcher.replayed == 0
+}
+
+test "a new worker gets its share, and each task stops for at most a round trip" {
+  watcher = settle(Scenario { ..scenario_of("join@5"), seed: each(1..4) })
+  expect watcher.handovers.map(moved => moved.to) == [2, 2]
+  expect 2 <= watcher.downtime <= 2 * 6
+}
+
+test "a worker that restarts at once keeps its tasks, and replays only since its checkpoint" {
+  watcher = settle(scenario_of("crash:0@29 restart:0@31"))
+  expect watcher.handovers.is_empty()
+  expect 0 < watcher.replayed <= 3 * (10 + 6)
+}
+
+test "a dead or cut-off worker's tasks are rebuilt elsewhere" {
+  watcher = settle(scenario_of(each("crash:0@20", "wipe:0@20", "cut:0@20")))
+  expect watcher.cluster.loads() == [none, 6]
+}
+
+test "a worker that comes back warms from its disk, if it still has one" {
+  rebuilt = settle(scenario_of("crash:0@5")).replayed
+  expect settle(scenario_of("crash:0@5 restart:0@220")).replayed - rebuilt < 3 * 400
+  var wiped = Watcher.new(scenario_of("wipe:0@5 restart:0@220"))
+  wiped.run(600)
+  wiped.expect_settled()
+  expect wiped.replayed - rebuilt > 3 * 2000
+}
+
+test "a crashed worker's task goes to the disk that it was moved away from" {
+  watcher = settle(scenario_of("join@0 crash:2@250"))
+  [first, second, third, fourth] = watcher.handovers else panic("two moves and two failovers")
+  for failover in [third, fourth] {
+    expect [first, second].any(moved => moved.task == failover.task and moved.from == failover.to)
+    expect failover.health == :silent and failover.lag < 250
+  }
+}
+
+test "with no budget, or no copy that can catch up, healthy tasks stay where they are" {
+  var scenario = scenario_of("join@0")
+  if each(true, false) { scenario.policy.budget = 0 } else { scenario.policy.replay_rate = 1 }
+  var watcher = Watcher.new(scenario)
+  watcher.run(300)
+  expect watcher.handovers.is_empty() and watcher.downtime == 0
+}
+
+// Random events up to `ticks`, which leave at least worker 0 working.
+fn random_events(edit rng: random.Rng, workers: Size, ticks: Tick) -> List<Event> {
+  var machines = List.filled(workers, Machine {}), events = List<Event>(), at = 0
+  actions: List<Action> = if rng.chance(0.5) {
+    Action.all
+  } else {
+    [:crash, :wipe, :restart, :restart]
+  }
+
+  while at < ticks {
+    id = rng.below(machines.size)
+    action = actions[rng.below(actions.size)]
+    if machines.size < 5 and rng.chance(0.2) {
+      machines.push(Machine {})
+      events.push(Event { at, change: :join })
+    } else if machines[id].after(action) is some(after) {
+      machines[id] = after
+      events.push(Event { at, change: :on(id, action) })
+    }
+
+    at += rng.below(if rng.chance(0.5) { 4 } else { 40 })
+  }
+
+  if not machines[0].is_up { events.push(Event { at: ticks, change: :on(0, :restart) }) }
+  if not machines[0].is_connected { events.push(Event { at: ticks, change: :on(0, :heal) }) }
+  events
+}
+
+test "the rules hold through any faults, and the cluster settles once they stop" (seed: Int) {
+  set_time_limit(120s)
+  var rng = random.new(seed)
+  workers = rng.between(1, 3)
+  max_delay = rng.between(1, 4)
+  input_rate = rng.between(0, 2)
+  scenario = Scenario {
+    script: Script.new(workers, 1000, random_events(edit rng, workers, 300)),
+    tasks: rng.between(1, 7),
+    history: rng.between(0, 600),
+    input_rate,
+    policy: Policy {
+      max_lag: input_rate * 4 * max_delay + rng.below(20),
+      budget: rng.between(1, 3),
+      replay_rate: rng.between(20, 60),
+      report_every: rng.between(1, 6),
+      checkpoint_every: rng.between(1, 60),
+      max_delay,
+    },
+    faults: Faults { loss: [0, 0, 10, 50][rng.below(4)], duplicates: [0, 30][rng.below(2)] },
+    seed,
+  }
+
+  var watcher = Watcher.new(scenario)
+  watcher.run(300)
+  watcher.cluster.network.set_faults(Faults {})
+  watcher.run(700)
+  watcher.expect_settled()
+}
