@@ -6,16 +6,17 @@ pub data Balance {
   take_below: Size,
 }
 
-// `loads` has the number of tasks on each worker.
-pub fn Balance.of(loads: [Size]) -> Balance {
+// `loads` has the number of tasks on each worker. `stranded` tasks are on none, and have to move.
+pub fn Balance.of(loads: [Size], stranded: Size = 0) -> Balance {
   if loads.is_empty() {
-    return Balance { moves_needed: 0, give_above: 0, take_below: 0 }
+    return Balance { moves_needed: stranded, give_above: 0, take_below: 0 }
   }
 
   // When the load is even, each worker has either `low` or `high` tasks.
-  low = loads.sum() / loads.size
-  high = loads.sum().ceil_div(loads.size)
-  excess = loads.sum(load => max(load - high, 0))
+  tasks = loads.sum() + stranded
+  low = tasks / loads.size
+  high = tasks.ceil_div(loads.size)
+  excess = stranded + loads.sum(load => max(load - high, 0))
   shortfall = loads.sum(load => max(low - load, 0))
 
   // A move can lower each of those by one, and helps only if it lowers whichever is largest.

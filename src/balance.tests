@@ -27,3 +27,9 @@ test "no workers, or one, need no moves" {
   expect Balance.of([]).moves_needed == 0
   expect Balance.of([9]).moves_needed == 0
 }
+
+test "each stranded task needs a move, which may also fill a gap" {
+  expect Balance.of([], stranded: 2).moves_needed == 2
+  expect Balance.of([2, 0], stranded: 2).moves_needed == 2
+  expect Balance.of([5, 0], stranded: 1).moves_needed == 3
+}

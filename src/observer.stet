@@ -1,0 +1,167 @@
+// Runs a scenario and measures it. Unlike the nodes, it sees everything as it happens.
+import ./balance { Balance }
+import ./cluster { Cluster, Handover, Scenario, Step }
+import ./events { Action }
+import ./inputs { TaskId, input_at, key_count }
+import ./policy { Tick, WorkerId }
+import ./totals { Totals }
+
+const sample_count = 12
+
+pub type Happening =
+  | joins(WorkerId)
+  | suffers(WorkerId, Action)
+  | warms(task: TaskId, worker: WorkerId, lag: Size)
+  | moves(Handover)
+  | resumes(task: TaskId, worker: WorkerId, outage: Size)
+  | evens_out
+
+// The cluster at the end of one tick.
+pub data Sample {
+  at: Tick,
+  loads: List<Size?>,
+  moves_needed: Size,
+  warming: Size,
+  down: Size,
+  replayed: Size,  // so far
+}
+
+pub data Outcome {
+  story: List<(Tick, Happening)> = [],
+  samples: List<Sample> = [],
+  handovers: List<Handover> = [],
+  downtime: Size = 0,  // ticks that tasks were down, added up over the tasks
+  longest_outage: Size = 0,
+  warmed: Size = 0,
+  restored: Size = 0,
+  most_warming: Size = 0,
+  even_since: Tick? = none,  // This is none if the load isn't even at the end.
+  processed: Size = 0,
+  waiting: Size = 0,
+  totals_checked: Size = 0,
+}
+
+// What the observer keeps for one task.
+type Watch {
+  outage: Size = 0,
+  warming_on: WorkerId? = none,
+  counted: Size = 0,  // `sums` adds up this many inputs, straight from the source.
+  sums: [Int; key_count] = [0; key_count],
+}
+
+type Observer { outcome: Outcome = Outcome {}, watches: List<Watch>, worker_count: Size }
+
+pub fn run(scenario: Scenario) -> Outcome {
+  var world = Cluster.new(scenario)
+  var observer = Observer {
+    watches: List.filled(scenario.tasks, Watch {}),
+    worker_count: scenario.script.workers,
+  }
+
+  for _ in 0..scenario.script.ticks {
+    step = world.step()
+    observer.note_step(step)
+    warming = observer.watch_warming(world, step.at)
+    down = observer.watch_tasks(world, step)
+    observer.watch_load(world, step.at, warming, down)
+  }
+
+  for task, each in world.partitions {
+    observer.outcome.processed += each.changes.end() - scenario.history
+    observer.outcome.waiting += each.arrived - each.changes.end()
+    if world.running_copy(task) is some(held) { observer.check_totals(held.totals) }
+  }
+
+  observer.outcome
+}
+
+fn Observer.tell(edit self, at: Tick, take happening: Happening) {
+  @outcome.story.push((at, happening))
+}
+
+fn Observer.note_step(edit self, step: Step) {
+  for event in step.events {
+    match event.change {
+      :join => {
+        @tell(step.at, :joins(@worker_count))
+        @worker_count += 1
+      }
+      :on(worker, action) => @tell(step.at, :suffers(worker, action))
+    }
+  }
+
+  for handover in step.handovers { @tell(step.at, :moves(handover)) }
+  @outcome.handovers.extend(step.handovers)
+  @outcome.warmed += step.warmed
+  @outcome.restored += step.restored
+}
+
+// Returns how many copies are warming.
+fn Observer.watch_warming(edit self, world: Cluster, at: Tick) -> Size {
+  copies = world.warming_copies()
+  if copies.size > world.scenario.policy.budget { panic("warm-up copies exceed their budget") }
+  @outcome.most_warming = max(@outcome.most_warming, copies.size)
+
+  // A warm-up that only paused, or that has won and not yet heard so, isn't news.
+  for (task, worker) in copies {
+    if @watches[task].warming_on == worker or world.partitions[task].owner == worker { continue }
+    @watches[task].warming_on = worker
+    position = world.workers[worker].replicas[task].totals.position
+    @tell(at, :warms(task, worker, world.partitions[task].changes.end() - position))
+  }
+
+  copies.size
+}
+
+// Returns how many tasks are down.
+fn Observer.watch_tasks(edit self, world: Cluster, step: Step) -> Size {
+  for handover in step.handovers { @watches[handover.task].warming_on = none }
+
+  var down = 0
+  for task in 0..@watches.size {
+    outage = @watches[task].outage
+    if world.running_copy(task) is some(held) {
+      if outage == 0 { continue }
+      @check_totals(held.totals)
+      @tell(step.at, :resumes(task, held.worker, outage))
+      @watches[task].outage = 0
+    } else {
+      down += 1
+      @watches[task].outage = outage + 1
+      @outcome.longest_outage = max(@outcome.longest_outage, outage + 1)
+    }
+  }
+
+  @outcome.downtime += down
+  down
+}
+
+fn Observer.check_totals(edit self, totals: Totals) {
+  edit watch = @watches[totals.task]
+  for offset in watch.counted..totals.position {
+    input = input_at(totals.task, offset)
+    watch.sums[input.key] += input.amount
+  }
+
+  watch.counted = totals.position
+  if totals.by_key != watch.sums { panic("totals differ from processing each input once") }
+  @outcome.totals_checked += 1
+}
+
+fn Observer.watch_load(edit self, world: Cluster, at: Tick, warming: Size, down: Size) {
+  loads = world.loads()
+  working = loads.filter_map(load => load)
+  moves_needed = Balance.of(working, stranded: @watches.size - working.sum()).moves_needed
+  if moves_needed > 0 {
+    @outcome.even_since = none
+  } else if @outcome.even_since is none {
+    @outcome.even_since = at
+    if at > 0 { @tell(at, :evens_out) }
+  }
+
+  ticks = world.scenario.script.ticks
+  if at % ticks.ceil_div(sample_count) == 0 or at == ticks - 1 {
+    replayed = @outcome.warmed + @outcome.restored
+    @outcome.samples.push(Sample { at, loads, moves_needed, warming, down, replayed })
+  }
+}

@@ -1,0 +1,40 @@
+import ./events { Event, Script }
+import ./policy { Policy }
+
+// With no new input, and every message taking one tick, the numbers can be worked out by hand.
+fn outcome_of(events: [Event]) -> Outcome {
+  run(Scenario {
+    script: Script.new(1, 120, events) catch e { panic("{e.event} can't happen") },
+    tasks: 2,
+    history: 1000,
+    input_rate: 0,
+    policy: Policy { max_lag: 0, replay_rate: 50, report_every: 1, max_delay: 1 },
+  })
+}
+
+test "a quiet run is even from the start, and has no story" {
+  outcome = outcome_of([])
+  expect outcome.story.is_empty() and outcome.even_since == 0 and outcome.downtime == 0
+  expect outcome.samples.map(sample => sample.at) == List.filled_by(12, n => n * 10) + [119]
+  expect outcome.totals_checked == 2
+}
+
+test "a warm move replays the history once, and costs one tick of downtime" {
+  outcome = outcome_of([Event { at: 10, change: :join }])
+  [(10, :joins(1)), (12, :warms(0, 1, 1000)), (moved_at, :moves(moved)), ..] = outcome.story else {
+    panic("the story begins otherwise")
+  }
+
+  expect moved == Handover { task: 0, from: 0, to: 1, lag: 0, health: :running }
+  expect outcome.story[3..] == [(moved_at, :evens_out), (moved_at + 1, :resumes(0, 1, 1))]
+  expect outcome.warmed == 1000 and outcome.restored == 0 and outcome.most_warming == 1
+  expect outcome.downtime == 1 and outcome.even_since == moved_at and outcome.totals_checked == 3
+}
+
+test "an outage that never ends is counted up to the end" {
+  outcome = outcome_of([Event { at: 100, change: :on(0, :crash) }])
+  expect outcome.downtime == 2 * 20 and outcome.longest_outage == 20
+  expect outcome.even_since is none and outcome.totals_checked == 0
+  expect outcome.samples.last()
+    == Sample { at: 119, loads: [none], moves_needed: 2, warming: 0, down: 2, replayed: 0 }
+}
