@@ -61,10 +61,11 @@ fn main() -> u8 {
   }
 
   outcome = observer.run(scenario)
+  cold = observer.run(Scenario { ..scenario, policy: scenario.policy.without_warming() })
   var sections: List<Text> = [report.heading(scenario)]
   if not options.quiet { sections.push(report.story(outcome)) }
   sections.push(report.progress(outcome.samples))
-  sections.push(report.summary(outcome))
+  sections.push(report.summary(outcome, cold))
 
   io.with_stdout(add => add(sections.join("\n"))) catch e {
     return io.report(3, "warm: the output is incomplete: {e}")

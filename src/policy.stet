@@ -23,6 +23,12 @@ pub fn Policy.round_trip(self) -> Size { 2 * @max_delay }
 // messages in a row to be lost.
 pub fn Policy.timeout(self) -> Size { 4 * max(@report_every, @round_trip()) }
 
+// The policy to compare with: every task moves as soon as the load calls for it, however far behind
+// its new owner is.
+pub fn Policy.without_warming(self) -> Policy {
+  Policy { ..self, max_lag: 1 << 56, budget: 1 << 56 }
+}
+
 test "the timeout follows the slower of reports and round trips" {
   expect Policy {}.timeout() == 24
   expect Policy { report_every: 10 }.timeout() == 40

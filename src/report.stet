@@ -109,8 +109,11 @@ fn cell(outcome: Outcome, which: Measure) -> Text {
   if measure(outcome, which) is some(number) { number.with_commas() } else { "-" }
 }
 
-pub fn summary(outcome: Outcome) -> Text {
-  var rows = List<List<Text>>()
-  for which in Measure.all { rows.push([which.label, cell(outcome, which)]) }
-  format_table(rows, [:left, :right])
+pub fn summary(warm: Outcome, cold: Outcome) -> Text {
+  var rows: List<List<Text>> = [["", "warm first", "move at once"]]
+  for which in Measure.all {
+    rows.push([which.label, cell(warm, which), cell(cold, which)])
+  }
+
+  format_table(rows, [:left, :right, :right])
 }

@@ -2,9 +2,9 @@
 # Runs the built program, $PROGRAM, at sizes that are too slow for the other tests.
 set -eu
 
-# Prints the first number on the summary's line that has this label.
+# Prints a number from the summary's line that has this label: the first, or else column $2.
 measure() {
-  sed -n "s/^$1  *\([^ ]*\).*/\1/p" out | tr -d ,
+  sed -n "s/^$1  *//p" out | tr -d , | awk -v column="${2:-1}" '{ print $column }'
 }
 
 check() {
@@ -14,6 +14,9 @@ check() {
 "$PROGRAM" > out
 check "$(measure 'moves of healthy tasks')" -eq 3
 check "$(measure 'longest outage, in ticks')" -le 6
+
+# Without warming, the last of the three tasks waits for 60,000 records, at 200 a tick.
+check "$(measure 'longest outage, in ticks' 2)" -ge 290
 
 # A cluster of 200 tasks grows, and loses and regains workers, on a bad network.
 large() {

@@ -23,15 +23,16 @@ tick  tasks per worker  warming  down  replayed  moves from even
   22  1 1                     0     0       100  even
   23  1 1                     0     0       100  even
 
-downtime, in ticks summed over tasks    1
-longest outage, in ticks                1
-records replayed in the background    100
-records replayed while down             0
-moves of healthy tasks                  1
-largest lag at such a move              0
-takeovers of tasks that were down       0
-most warm-up copies at once             1
-load even from tick                    17
-inputs processed                        0
-inputs still waiting                    0
-totals checked and found right          3
+                                      warm first  move at once
+downtime, in ticks summed over tasks           1            10
+longest outage, in ticks                       1            10
+records replayed in the background           100             0
+records replayed while down                    0           100
+moves of healthy tasks                         1             1
+largest lag at such a move                     0           100
+takeovers of tasks that were down              0             0
+most warm-up copies at once                    1             1
+load even from tick                           17             3
+inputs processed                               0             0
+inputs still waiting                           0             0
+totals checked and found right                 3             3
