@@ -155,6 +155,14 @@ test "a worker that comes back warms from its disk, if it still has one" {
   expect wiped.replayed - rebuilt > 3 * 2000
 }
 
+test "a worker that comes back mid-rebuild takes its tasks back, even with no budget" {
+  var scenario = Scenario { ..scenario_of("crash:0@20 restart:0@70"), history: 5000 }
+  scenario.policy.budget = 0
+  watcher = settle(scenario)
+  expect watcher.handovers.map(moved => moved.to) == [1, 1, 1, 0, 0, 0]
+  expect watcher.replayed < 5000
+}
+
 test "a crashed worker's task goes to the disk that it was moved away from" {
   watcher = settle(scenario_of("join@0 crash:2@250"))
   [first, second, third, fourth] = watcher.handovers else panic("two moves and two failovers")
@@ -207,12 +215,12 @@ test "the rules hold through any faults, and the cluster settles once they stop"
   max_delay = rng.between(1, 4)
   input_rate = rng.between(0, 2)
   scenario = Scenario {
-    script: Script.new(workers, 1000, random_events(edit rng, workers, 300)),
+    script: Script.new(workers, 1500, random_events(edit rng, workers, 300)),
     tasks: rng.between(1, 7),
-    history: rng.between(0, 600),
+    history: rng.between(0, 1500),
     input_rate,
     policy: Policy {
-      max_lag: input_rate * 4 * max_delay + rng.below(20),
+      max_lag: input_rate * 4 * max_delay + rng.below(if rng.chance(0.8) { 20 } else { 2000 }),
       budget: rng.between(1, 3),
       replay_rate: rng.between(20, 60),
       report_every: rng.between(1, 6),
@@ -226,6 +234,6 @@ test "the rules hold through any faults, and the cluster settles once they stop"
   var watcher = Watcher.new(scenario)
   watcher.run(300)
   watcher.cluster.network.set_faults(Faults {})
-  watcher.run(700)
+  watcher.run(1200)
   watcher.expect_settled()
 }

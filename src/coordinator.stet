@@ -35,7 +35,7 @@ pub fn Coordinator.read_lag_report(edit self, take report: LagReport) {
 // Returns the orders for each worker that seems to be alive.
 pub fn Coordinator.round(edit self, policy: Policy, now: Tick) -> Map<WorkerId, Orders> {
   view = @view(policy, now) else return Map()
-  var plan = Plan.new(view)
+  var plan = Plan.new(view, policy.max_lag)
   permits = @plan_moves(edit plan, view, policy, now)
 
   var orders = Map.of(view.positions.keys(), id => (id, Orders { sent_at: now, by_task: Map() }))

@@ -16,7 +16,11 @@ pub type Ask = commit(Changes) | fetch(start: Size, count: Size, bid: Bid?)
 
 pub data Request { task: TaskId, worker: WorkerId, sent_at: Tick, ask: Ask }
 
-pub type Health = running | rebuilding | silent
+pub type Health =
+  | running
+  // The owner has asked for the records up to here, and can't be further.
+  | rebuilding(reach: Size)
+  | silent
 
 pub data Status {
   owner: WorkerId,
@@ -33,9 +37,10 @@ pub type Partition {
   pub readonly arrived: Size,
   pub readonly owner: WorkerId,
   pub readonly epoch: Epoch = 0,
-  heard_at: Tick = 0,       // when the owner sent the newest request that has come
-  is_running: Bool = true,  // whether that request was a commit
+  heard_at: Tick = 0,              // when the owner sent the newest request that has come
+  last_health: Health = :running,  // what that request showed
 }
+  claim @last_health is not :silent
   claim @changes.start == 0
 
 // Starts a task whose owner has already processed `history` inputs.
@@ -51,21 +56,29 @@ pub fn Partition.status(self, policy: Policy, now: Tick) -> Status {
 }
 
 fn Partition.health(self, policy: Policy, now: Tick) -> Health {
-  if now - @heard_at > policy.timeout() { return :silent }
-  if @is_running { :running } else { :rebuilding }
+  if now - @heard_at > policy.timeout() { :silent } else { @last_health }
 }
 
 fn Partition.accepts(self, bid: Bid, policy: Policy, now: Tick) -> Bool {
   if bid.epoch != @epoch { return false }
-  @changes.end() - bid.position <= policy.max_lag or @health(policy, now) is :silent
+  if @changes.end() - bid.position <= policy.max_lag { return true }
+
+  match @health(policy, now) {
+    :running => false
+    :rebuilding(reach) => bid.position > reach
+    :silent => true
+  }
 }
 
 pub fn Partition.handle(edit self, request: Request, policy: Policy, now: Tick) -> Reply {
   require request.task == @changes.task
 
-  // A healthy task moves only to a copy within the allowed lag.
-  claim if @owner != old @owner and old @is_running and now - old @heard_at <= policy.timeout() {
-    request.ask is :fetch(_, _, some(bid)) and @changes.end() - bid.position <= policy.max_lag
+  // A healthy task moves only to a copy within the allowed lag. One that is being rebuilt may also
+  // go to a copy that's ahead of its owner.
+  claim if @owner != old @owner and now - old @heard_at <= policy.timeout() {
+    request.ask is :fetch(_, _, some(bid))
+      and (@changes.end() - bid.position <= policy.max_lag
+        or (old @last_health is :rebuilding(reach) and bid.position > reach))
   }
 
   // Any task moves only to the sender of a bid for the current epoch, which that ends.
@@ -78,7 +91,15 @@ pub fn Partition.handle(edit self, request: Request, policy: Policy, now: Tick) 
       and bid.epoch == old @epoch
   }
 
-  // Such a bid always wins if it's within the allowed lag, or the owner has gone silent.
+  // A task becomes healthy with its owner's commit, and only its owner can end that.
+  claim if request.worker == old @owner and request.sent_at >= old @heard_at {
+    @heard_at == request.sent_at and (@last_health is :running) == (request.ask is :commit(_))
+  } else if @owner == old @owner {
+    @heard_at == old @heard_at and @last_health == old @last_health
+  }
+
+  // A bid for the current epoch always wins if it's within the allowed lag, or the owner has gone
+  // silent.
   claim if request.ask is :fetch(_, _, some(bid)) and bid.epoch == old @epoch {
     if @changes.end() - bid.position <= policy.max_lag or now - old @heard_at > policy.timeout() {
       @owner == request.worker
@@ -100,7 +121,6 @@ pub fn Partition.handle(edit self, request: Request, policy: Policy, now: Tick) 
     @owner = request.worker
     @epoch += 1
     @heard_at = request.sent_at
-    @is_running = false
   }
 
   if request.worker == @owner { @hear_owner(request) }
@@ -116,7 +136,10 @@ pub fn Partition.handle(edit self, request: Request, policy: Policy, now: Tick) 
 fn Partition.hear_owner(edit self, request: Request) {
   if request.sent_at >= @heard_at {
     @heard_at = request.sent_at
-    @is_running = request.ask is :commit(_)
+    @last_health = match request.ask {
+      :commit(_) => :running
+      :fetch(start, count, _) => :rebuilding(start + count)
+    }
   }
 
   // A commit that's sent again starts before the end, and so is only added once.

@@ -34,7 +34,14 @@ test "any copy can take a task whose owner has been silent beyond the timeout" {
   expect partition.commit(0, 100, 100, now: 10) == 100
   expect partition.bid(1, epoch: 0, position: 0, now: 34) == 0
   expect partition.bid(1, epoch: 0, position: 0, now: 35) == 1
-  expect partition.status(rules, 35).health == :rebuilding
+  expect partition.status(rules, 35).health == :rebuilding(0)
+}
+
+test "a task that is being rebuilt can go to a copy beyond all that its owner has asked for" {
+  var partition = sample()
+  _ = partition.ask(0, :fetch(20, 30, none), 1)
+  expect partition.bid(1, epoch: 0, position: 50, now: 2) == 0
+  expect partition.bid(1, epoch: 0, position: 51, now: 2) == 1
 }
 
 test "a late request from the owner doesn't hide a newer one" {

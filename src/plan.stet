@@ -16,6 +16,18 @@ pub fn View.lag(self, task: TaskId, worker: WorkerId) -> Size {
   max(@tasks[task].end - position, 0)
 }
 
+// The worker with the best copy of a task that is being rebuilt, if that's ahead of the owner.
+fn View.better_copy(self, task: TaskId, max_lag: Size) -> WorkerId? {
+  status = @tasks[task]
+  :rebuilding(reach) = status.health else return none
+
+  // A task that has just moved within the allowed lag mustn't go straight back to its old owner.
+  if status.end - reach <= max_lag { return none }
+
+  best = try @positions.keys().min_by(worker => (@lag(task, worker), worker))
+  if @lag(task, best) < status.end - reach { best } else { none }
+}
+
 // A move away from the task's owner in this epoch.
 pub data Move { task: TaskId, epoch: Epoch, to: WorkerId }
 
@@ -25,18 +37,22 @@ pub type Plan {
   loads: Map<WorkerId, Size>,  // These are as they will be when the whole plan is carried out.
 }
 
-// Leaves each task where it is, unless its owner has gone silent.
-pub fn Plan.new(view: View) -> Plan {
+// Leaves each task where it is, unless its owner has gone silent, or is rebuilding state that
+// another worker has on its disk.
+pub fn Plan.new(view: View, max_lag: Size) -> Plan {
   var plan = Plan { loads: Map.of(view.positions.keys(), worker => (worker, 0)) }
   var backlogs = copy plan.loads  // This has the records that each worker has yet to restore.
   var orphans = List<TaskId>()
   for task, status in view.tasks {
     if status.health is :silent {
       orphans.push(task)
-    } else if view.positions.has(status.owner) {
-      plan.run(task, status.owner)
-      if status.health is :rebuilding { backlogs[status.owner] += view.lag(task, status.owner) }
+      continue
     }
+
+    runner = view.better_copy(task, max_lag) else status.owner
+    if not view.positions.has(runner) { continue }
+    plan.run(task, runner)
+    if status.health is :rebuilding(_) { backlogs[runner] += view.lag(task, runner) }
   }
 
   // Each goes to the worker that could resume it soonest, even if that leaves the load uneven.

@@ -9,7 +9,7 @@ fn view_of(owners: [WorkerId], alive: [WorkerId]) -> View {
 }
 
 fn all_moves(view: View) -> List<(TaskId, WorkerId)> {
-  var plan = Plan.new(view)
+  var plan = Plan.new(view, max_lag: 50)
   while plan.cheapest_move(view) is some(move) {
     expect plan.is_useful(view, move)
     plan.add(move)
@@ -31,7 +31,7 @@ test "tasks go back to the disk that has them before any is warmed from nothing"
 
 test "a move is dropped once it has happened, or its worker has gone, or it wouldn't help" {
   view = view_of([0, 0, 0, 1], alive: [0, 1])
-  plan = Plan.new(view)
+  plan = Plan.new(view, max_lag: 50)
   expect plan.is_useful(view, Move { task: 0, epoch: 0, to: 1 })
   expect not plan.is_useful(view, Move { task: 0, epoch: 1, to: 1 })
   expect not plan.is_useful(view, Move { task: 0, epoch: 0, to: 2 })
@@ -41,25 +41,38 @@ test "a move is dropped once it has happened, or its worker has gone, or it woul
 test "a silent owner's task goes to the best copy, even on a busier worker" {
   var view = view_of([0, 0, 9], alive: [0, 1])
   view.tasks[2].health = :silent
-  expect Plan.new(view).runners[2] == 1
+  expect Plan.new(view, max_lag: 50).runners[2] == 1
   view.positions[0][2] = 400
-  expect Plan.new(view).runners[2] == 0
+  expect Plan.new(view, max_lag: 50).runners[2] == 0
 }
 
 test "tasks that have to be rebuilt are spread out, so that they rebuild side by side" {
   var view = view_of([9, 9, 0, 0, 0], alive: [0, 1])
   for task in 0..2 { view.tasks[task].health = :silent }
-  runners = Plan.new(view).runners
+  runners = Plan.new(view, max_lag: 50).runners
   expect runners[0] == 1 and runners[1] == 0
+}
+
+test "a long rebuild is given up for a copy that is further on, but a short one isn't" {
+  var view = view_of([0], alive: [0, 1])
+  view.positions[1][0] = 400
+  view.tasks[0].health = :rebuilding(400)
+  expect Plan.new(view, max_lag: 50).runners[0] == 0
+  view.tasks[0].health = :rebuilding(399)
+  expect Plan.new(view, max_lag: 50).runners[0] == 1
+
+  view.positions[1][0] = 1000
+  view.tasks[0].health = :rebuilding(950)
+  expect Plan.new(view, max_lag: 50).runners[0] == 0
 }
 
 test "a task stays with an owner that only the coordinator can't hear" {
   view = view_of([9, 9], alive: [0])
-  expect Plan.new(view).runners.is_empty() and all_moves(view) == []
+  expect Plan.new(view, max_lag: 50).runners.is_empty() and all_moves(view) == []
 }
 
 test "with no worker alive there is nothing to plan" {
   var view = view_of([9], alive: [])
   view.tasks[0].health = :silent
-  expect Plan.new(view).runners.is_empty() and all_moves(view) == []
+  expect Plan.new(view, max_lag: 50).runners.is_empty() and all_moves(view) == []
 }

@@ -41,7 +41,7 @@ fn describe(happening: Happening) -> Text {
 fn describe_handover(handover: Handover) -> Text {
   verb = match handover.health {
     :running => "moves"
-    :rebuilding => "is taken over mid-rebuild"
+    :rebuilding(_) => "is taken over mid-rebuild"
     :silent => "fails over"
   }
 
