@@ -120,7 +120,10 @@ fn Observer.watch_tasks(edit self, world: Cluster, step: Step) -> Size {
   var down = 0
   for task in 0..@watches.size {
     outage = @watches[task].outage
-    if world.running_copy(task) is some(held) {
+
+    // An owner that can't get through to the log does no work, though it's ready to.
+    health = world.partitions[task].status(world.scenario.policy, step.at).health
+    if health is not :silent and world.running_copy(task) is some(held) {
       if outage == 0 { continue }
       @check_totals(held.totals)
       @tell(step.at, :resumes(task, held.worker, outage))

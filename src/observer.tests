@@ -1,14 +1,16 @@
 import ./events { Event, Script }
+import ./network { Faults }
 import ./policy { Policy }
 
 // With no new input, and every message taking one tick, the numbers can be worked out by hand.
-fn outcome_of(events: [Event]) -> Outcome {
+fn outcome_of(events: [Event], faults: Faults = Faults {}) -> Outcome {
   run(Scenario {
     script: Script.new(1, 120, events) catch e { panic("{e.event} can't happen") },
     tasks: 2,
     history: 1000,
     input_rate: 0,
     policy: Policy { max_lag: 0, replay_rate: 50, report_every: 1, max_delay: 1 },
+    faults,
   })
 }
 
@@ -29,6 +31,10 @@ test "a warm move replays the history once, and costs one tick of downtime" {
   expect outcome.story[3..] == [(moved_at, :evens_out), (moved_at + 1, :resumes(0, 1, 1))]
   expect outcome.warmed == 1000 and outcome.restored == 0 and outcome.most_warming == 1
   expect outcome.downtime == 1 and outcome.even_since == moved_at and outcome.totals_checked == 3
+}
+
+test "a task whose messages are all lost is down once the timeout has passed" {
+  expect outcome_of([], Faults { loss: 100 }).longest_outage == 120 - 9
 }
 
 test "an outage that never ends is counted up to the end" {

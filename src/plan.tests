@@ -71,6 +71,16 @@ test "a task stays with an owner that only the coordinator can't hear" {
   expect Plan.new(view, max_lag: 50).runners.is_empty() and all_moves(view) == []
 }
 
+test "a task stays with an owner that only the log can't hear" {
+  var view = view_of([0, 0], alive: [0, 1])
+  for task in 0..2 {
+    view.tasks[task].health = :silent
+    view.positions[0][task] = 1000
+  }
+
+  expect Plan.new(view, max_lag: 50).runners.values() == [0, 0]
+}
+
 test "with no worker alive there is nothing to plan" {
   var view = view_of([9], alive: [])
   view.tasks[0].health = :silent
