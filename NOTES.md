@@ -4,12 +4,12 @@
 - **What is a healthy task?** A crashed owner can't be told from one whose messages are all lost.
   Here a task is healthy if the change log has heard from its owner within the timeout, and the
   owner was processing input then. An owner that is alive but unheard for that long can lose its
-  task to a copy with any lag.
+  task to a copy with any lag. With the default settings, that starts to show at about 40% loss.
 - **Is the allowed lag the reported one or the real one?** The real one. Reports are old when they
   are read, so the change log measures the lag again at the moment of the move. If the newcomer
   crashes while its bid is on the way, the move still happens, and counts as a crash just after it.
 - **Does recovery from a crash spend the budget?** No. A warm-up copy is one that replays a task
-  which another worker owns. A worker that rebuilds its own task never waits for the budget.
+  which its worker doesn't believe it owns. A task that is down never waits for the budget.
 - **What is even load?** Every task weighs the same, and the numbers of tasks on any two working
   workers differ by at most one.
 
@@ -21,3 +21,23 @@
 5. Only a task's one owner can add to its change log.
 6. Once the faults stop, every task runs again and the load becomes even, if there is a budget and
    a copy can get within the allowed lag.
+
+## Other rules
+- All nodes share one clock. The coordinator and the log server never crash, and change logs are
+  never compacted.
+- The timeout is four times the longer of the report interval and a round trip (twice `--delay`).
+- A task is down while its owner is stopped, cut off, silent beyond the timeout or still replaying.
+- A silent owner's task goes to the worker that would have the least to replay, counting the other
+  tasks that it's rebuilding, even if that makes the load uneven.
+- A task that is being rebuilt, with more than the allowed lag still to fetch, goes to any copy that
+  is further on, such as the one on a restarted worker's disk.
+- A worker that restarts before the timeout keeps its tasks, and replays from its checkpoint.
+- A worker keeps the state of every task that it has held, until its disk is wiped.
+- A worker's replay rate goes first to tasks that are down, and then to warm-ups, nearest to the end
+  first. Processing new input takes none of it.
+- Every move toward even load needs a slot of the budget, so with `--budget 0` there are none. A slot
+  stays taken for two report intervals and one delay after its last order.
+- A warm-up that can't get within the allowed lag keeps its slot, and its task stays where it is.
+- "Move at once" is the same run with no limit on lag or on the budget.
+- Events at the same tick happen in the order given. One that can't happen is refused before the run.
+- Inputs depend only on the task and the offset. `--seed` changes only the network.
