@@ -115,6 +115,12 @@ fn Replica.room(self, policy: Policy) -> Size {
 }
 
 pub fn Replica.receive(edit self, take reply: Reply) {
+  // A reply moves the totals on only for the owner, and only up to the end of the log.
+  claim @totals.position == old @totals.position
+    or (reply.status.owner == @worker and @totals.position == reply.status.end)
+
+  claim @status == old @status or @status == reply.status
+
   // Anything else is a duplicate, or answers a request from before a crash.
   if @asked_at != reply.asked_at { return }
 
