@@ -33,3 +33,10 @@ check "$(measure 'load even from tick')" -gt 900
 # A seed repeats its run, and another seed doesn't.
 large 1 | cmp - out
 check "$(large 2 | cksum)" != "$(cksum < out)"
+
+# The largest run: 100 workers join 200, which have 5,000 tasks and end with 15 million records.
+"$PROGRAM" --workers 200 --tasks 5000 --history 1000 --input-rate 1 --ticks 2000 --budget 50 -q \
+  $(for _ in $(seq 100); do echo join@0; done) > out
+check "$(measure 'moves of healthy tasks')" -eq 1600
+check "$(measure 'most warm-up copies at once')" -eq 50
+check "$(measure 'longest outage, in ticks')" -le 6
