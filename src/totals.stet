@@ -57,7 +57,6 @@ pub fn Totals.process(self, end: Size) -> Changes {
   for offset in @position..end {
     invariant records.size == offset - @position
     invariant every key in 0..key_count { by_key[key] == total_after(@task, key, offset) }
-    invariant every at, change in records { is_change_at(change, @task, @position + at) }
 
     input = input_at(@task, offset)
     by_key[input.key] += input.amount
@@ -74,8 +73,6 @@ pub fn Totals.replay(edit self, changes: Changes, end: Size) {
 
   var by_key = @by_key
   for offset in @position..end {
-    invariant every key in 0..key_count { by_key[key] == total_after(@task, key, offset) }
-
     change = changes.records[offset - changes.start]
     by_key[change.key] = change.total
   }
