@@ -6,12 +6,16 @@ import ./observer { Happening, Outcome, Sample }
 const bar_width = 20
 
 pub fn heading(scenario: Scenario) -> Text {
-  rules = scenario.policy
   workers = scenario.script.workers.with_noun("worker")
+  tasks = scenario.tasks.with_noun("task")
   history = scenario.history.with_noun("record")
+  rate = scenario.input_rate.with_commas()
+  lag = scenario.policy.max_lag.with_commas()
+  budget = scenario.policy.budget.with_commas()
+  timeout = ticks(scenario.policy.timeout())
   """
-    {workers} and {scenario.tasks.with_noun("task")}. Each task starts with {history}, and gets {scenario.input_rate.with_commas()} more a tick.
-    Allowed lag {rules.max_lag.with_commas()}, warm-up budget {rules.budget.with_commas()}. A worker is given up after {ticks(rules.timeout())} of silence.
+    {workers} and {tasks}. Each task starts with {history}, and gets {rate} more a tick.
+    Allowed lag {lag}, warm-up budget {budget}. A worker is given up after {timeout} of silence.
 
     """
 }
