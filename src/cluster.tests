@@ -1,8 +1,6 @@
 // These tests watch whole clusters from outside, and check the rules in NOTES.md at every tick.
-import random
-import ./events { Action, Change }
 import ./inputs { input_at, key_count }
-import ./network { Percent }
+import ./samples { ample_lag, random_scenario }
 
 type Watcher {
   cluster: Cluster,
@@ -11,6 +9,7 @@ type Watcher {
   handovers: List<Handover> = [],
   downtime: Size = 0,
   replayed: Size = 0,
+  warmed: Size = 0,
 }
 
 fn Watcher.new(scenario: Scenario) -> Watcher {
@@ -58,6 +57,7 @@ fn Watcher.step(edit self) {
   step = @cluster.step()
   @handovers.extend(step.handovers)
   @replayed += step.warmed + step.restored
+  @warmed += step.warmed
 
   expect @cluster.warming_copies().size <= rules.budget
 
@@ -92,12 +92,35 @@ fn Watcher.run(edit self, ticks: Size) {
   for _ in 0..ticks { @step() }
 }
 
-fn Watcher.expect_settled(self) {
-  loads = @cluster.loads().filter_map(load => load)
-  expect loads.all(a => loads.all(b => a - b <= 1))
-  expect @cluster.warming_copies().is_empty()
+// Runs until no task has moved for this many ticks.
+fn Watcher.run_to_lull(edit self, ticks: Size) {
+  // Even load never needs more moves than there are tasks.
+  for _ in 0..=@cluster.scenario.tasks {
+    moves = @handovers.size
+    @run(ticks)
+    if @handovers.size == moves { return }
+  }
 
-  // Every task runs, and no input has waited more than two round trips to be committed.
+  panic("tasks keep moving")
+}
+
+fn Cluster.is_even(self) -> Bool {
+  loads = @loads().filter_map(load => load)
+  loads.all(a => loads.all(b => a - b <= 1))
+}
+
+fn Cluster.is_all_running(self) -> Bool {
+  @partitions.all(each => @running_copy(each.changes.task) is not none)
+}
+
+fn Watcher.expect_settled(self) {
+  expect @cluster.is_even()
+  expect @cluster.warming_copies().is_empty()
+  @expect_running()
+}
+
+// Every task runs, and no input has waited more than two round trips to be committed.
+fn Watcher.expect_running(self) {
   scenario = @cluster.scenario
   for task, each in @cluster.partitions {
     expect @cluster.running_copy(task) is not none
@@ -180,60 +203,67 @@ test "with no budget, or no copy that can catch up, healthy tasks stay where the
   expect watcher.handovers.is_empty() and watcher.downtime == 0
 }
 
-// Random events up to `ticks`, which leave at least worker 0 working.
-fn random_events(edit rng: random.Rng, workers: Size, ticks: Tick) -> List<Event> {
-  var machines = List.filled(workers, Machine {}), events = List<Event>(), at = 0
-  actions: List<Action> = if rng.chance(0.5) {
-    Action.all
-  } else {
-    [:crash, :wipe, :restart, :restart]
-  }
-
-  while at < ticks {
-    id = rng.below(machines.size)
-    action = actions[rng.below(actions.size)]
-    if machines.size < 5 and rng.chance(0.2) {
-      machines.push(Machine {})
-      events.push(Event { at, change: :join })
-    } else if machines[id].after(action) is some(after) {
-      machines[id] = after
-      events.push(Event { at, change: :on(id, action) })
-    }
-
-    at += rng.below(if rng.chance(0.5) { 4 } else { 40 })
-  }
-
-  if not machines[0].is_up { events.push(Event { at: ticks, change: :on(0, :restart) }) }
-  if not machines[0].is_connected { events.push(Event { at: ticks, change: :on(0, :heal) }) }
-  events
-}
-
-test "the rules hold through any faults, and the cluster settles once they stop" (seed: Int) {
-  set_time_limit(120s)
-  var rng = random.new(seed)
-  workers = rng.between(1, 3)
-  max_delay = rng.between(1, 4)
-  input_rate = rng.between(0, 2)
-  scenario = Scenario {
-    script: Script.new(workers, 1500, random_events(edit rng, workers, 300)),
-    tasks: rng.between(1, 7),
-    history: rng.between(0, 1500),
-    input_rate,
-    policy: Policy {
-      max_lag: input_rate * 4 * max_delay + rng.below(if rng.chance(0.8) { 20 } else { 2000 }),
-      budget: rng.between(1, 3),
-      replay_rate: rng.between(20, 60),
-      report_every: rng.between(1, 6),
-      checkpoint_every: rng.between(1, 60),
-      max_delay,
-    },
-    faults: Faults { loss: [0, 0, 10, 50][rng.below(4)], duplicates: [0, 30][rng.below(2)] },
-    seed,
-  }
-
+// Runs through the scenario's faults, and then for long enough on a perfect network to recover.
+fn recover(scenario: Scenario) -> Watcher {
   var watcher = Watcher.new(scenario)
   watcher.run(300)
   watcher.cluster.network.set_faults(Faults {})
   watcher.run(1200)
-  watcher.expect_settled()
+  watcher
+}
+
+test "the rules hold through any faults, and the cluster settles once they stop" (seed: Int) {
+  set_time_limit(120s)
+  recover(random_scenario(seed, calm_from: 300, ticks: 1500)).expect_settled()
+}
+
+type Tight = Int where 0 <= it <= 12
+
+test "a tight lag may keep the load uneven, but stops no task" (seed: Int, max_lag: Tight) {
+  set_time_limit(120s)
+  var scenario = random_scenario(seed, calm_from: 300, ticks: 1500)
+  scenario.policy.max_lag = max_lag
+  var watcher = recover(scenario)
+  ample = ample_lag(scenario.input_rate, scenario.policy.max_delay)
+  if max_lag >= ample { return watcher.expect_settled() }
+
+  // A lucky bid can still win at any time, so wait for a lull that outlasts a change of copies.
+  watcher.run_to_lull(200)
+  watcher.expect_running()
+
+  // If the load is uneven, it's only the lag that's in the way: a copy is right behind the log.
+  expect watcher.cluster.is_even() or watcher.cluster.warming_copies().any(((task, id)) => {
+    watcher.cluster.partitions[task].changes.end() - watcher.cluster.positions()[id][task] <= ample
+  })
+}
+
+test "with no budget nothing warms, and every task still recovers" (seed: Int, max_lag: Tight?) {
+  set_time_limit(120s)
+  var scenario = random_scenario(seed, calm_from: 300, ticks: 1500)
+  scenario.policy.budget = 0
+  scenario.policy.max_lag = max_lag else scenario.policy.max_lag
+  var watcher = recover(scenario)
+  watcher.expect_running()
+
+  moves = watcher.handovers.size
+  watcher.run(100)
+  expect watcher.handovers.size == moves and watcher.warmed == 0
+}
+
+type Loss = Int where 5 <= it <= 30
+
+test "the load becomes even on a network that stays bad" (seed: Int, loss: Loss) {
+  set_time_limit(120s)
+  var scenario = random_scenario(seed, calm_from: 300, ticks: 3000)
+  scenario.faults.loss = loss
+  var watcher = Watcher.new(scenario)
+  watcher.run(301)
+
+  // A run of losses can unsettle it again, so this asks for a spell of two timeouts.
+  var calm = 0
+  while calm < 2 * scenario.policy.timeout() {
+    expect watcher.cluster.now < scenario.script.ticks
+    watcher.step()
+    calm = if watcher.cluster.is_even() and watcher.cluster.is_all_running() { calm + 1 } else { 0 }
+  }
 }

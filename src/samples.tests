@@ -1,0 +1,62 @@
+// Random scenarios, for the tests of whole clusters and of the command.
+import random
+import ./cluster { Scenario }
+import ./events { Action, Event, Machine, Script }
+import ./network { Faults }
+import ./policy { Policy, Tick }
+
+// Random events up to `ticks`, which leave at least worker 0 working.
+fn random_events(edit rng: random.Rng, workers: Size, ticks: Tick) -> List<Event> {
+  var machines = List.filled(workers, Machine {}), events = List<Event>(), at = 0
+  actions: List<Action> = if rng.chance(0.5) {
+    Action.all
+  } else {
+    [:crash, :wipe, :restart, :restart]
+  }
+
+  while at < ticks {
+    id = rng.below(machines.size)
+    action = actions[rng.below(actions.size)]
+    if machines.size < 5 and rng.chance(0.2) {
+      machines.push(Machine {})
+      events.push(Event { at, change: :join })
+    } else if machines[id].after(action) is some(after) {
+      machines[id] = after
+      events.push(Event { at, change: :on(id, action) })
+    }
+
+    at += rng.below(if rng.chance(0.5) { 4 } else { 40 })
+  }
+
+  if not machines[0].is_up { events.push(Event { at: ticks, change: :on(0, :restart) }) }
+  if not machines[0].is_connected { events.push(Event { at: ticks, change: :on(0, :heal) }) }
+  events
+}
+
+// An allowed lag that a copy which keeps up with the log is sure to get within.
+pub fn ample_lag(input_rate: Size, max_delay: Size) -> Size { input_rate * 4 * max_delay }
+
+// A run of `ticks` ticks, whose events stop at `calm_from`. It has a budget, and an ample lag.
+pub fn random_scenario(seed: Int, calm_from: Tick, ticks: Size) -> Scenario {
+  var rng = random.new(seed)
+  workers = rng.between(1, 3)
+  max_delay = rng.between(1, 4)
+  input_rate = rng.between(0, 2)
+  Scenario {
+    script: Script.new(workers, ticks, random_events(edit rng, workers, calm_from)),
+    tasks: rng.between(1, 7),
+    history: rng.between(0, 1500),
+    input_rate,
+    policy: Policy {
+      max_lag: ample_lag(input_rate, max_delay)
+        + rng.below(if rng.chance(0.8) { 20 } else { 2000 }),
+      budget: rng.between(1, 3),
+      replay_rate: rng.between(20, 60),
+      report_every: rng.between(1, 6),
+      checkpoint_every: rng.between(1, 60),
+      max_delay,
+    },
+    faults: Faults { loss: [0, 0, 10, 50][rng.below(4)], duplicates: [0, 30][rng.below(2)] },
+    seed,
+  }
+}
