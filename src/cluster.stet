@@ -20,7 +20,7 @@ pub data Scenario {
   seed: Int = 1,
 }
 
-type Message =
+pub type Message =
   | request(Request)
   | reply(to: WorkerId, Reply)
   | lag_report(LagReport)
@@ -54,8 +54,8 @@ pub type Cluster {
   pub readonly partitions: List<Partition>,
   pub readonly workers: List<Worker>,
   pub readonly machines: List<Machine>,
+  pub readonly network: Network<Message>,
   coordinator: Coordinator,
-  network: Network<Message>,
   now: Tick = 0,
   events_done: Size = 0,
 }

@@ -1,5 +1,7 @@
 // These tests run the real main on a simulated machine.
 import server/scenarios { CommandResult, run_command }
+import ./recount { Recount }
+import ./samples { random_scenario }
 
 // With no new input, and every message taking one tick, the numbers can be worked out by hand.
 const small = "--workers 1 --tasks 2 --history 100 --input-rate 0 --replay-rate 10 --max-lag 0 --delay 1 --report-every 1"
@@ -46,5 +48,68 @@ test "a wrong command line exits with 2, and says why" with scenarios {
 
   with_tool(() => {
     expect run_command(arguments) == CommandResult { exit_code: 2, stderr: "warm: {message}\n" }
+  })
+}
+
+fn command_line(scenario: Scenario) -> Text {
+  rules = scenario.policy
+  words: List<Text> = [
+    "--workers {scenario.script.workers} --tasks {scenario.tasks} --ticks {scenario.script.ticks}",
+    "--history {scenario.history} --input-rate {scenario.input_rate} --seed={scenario.seed}",
+    "--max-lag {rules.max_lag} --budget {rules.budget} --replay-rate {rules.replay_rate}",
+    "--report-every {rules.report_every} --checkpoint-every {rules.checkpoint_every}",
+    "--delay {rules.max_delay} --loss {scenario.faults.loss}",
+    "--duplicates {scenario.faults.duplicates}",
+  ]
+
+  (words + scenario.script.events.map(event => "{event}")).join(" ")
+}
+
+// The rows below a table's heading, with single spaces and no bars.
+fn rows_of(section: Str) -> List<Text> {
+  section.lines()[1..].map(line => line.words().filter(word => not word.starts_with("#")).join(" "))
+}
+
+fn shown(number: Size?) -> Text { number.map(known => known.with_commas()) else "-" }
+
+type Few = Int where 0 <= it <= 3
+type Ticks = Int where 1 <= it <= 400
+
+test "the printed numbers agree with a second count" (
+  seed: Int,
+  ticks: Ticks,
+  budget: Few,
+  max_lag: Few?,
+) with scenarios {
+  set_time_limit(120s)
+  var scenario = random_scenario(seed, calm_from: ticks - 1, ticks: ticks)
+  scenario.policy.budget = budget
+  scenario.policy.max_lag = max_lag else scenario.policy.max_lag
+
+  // With no events, the command adds a join.
+  if scenario.script.events.is_empty() {
+    scenario.script = Script.new(scenario.script.workers, ticks, [Event { at: 0, change: :join }])
+  }
+
+  warm = Recount.of(scenario)
+  unlimited = Policy { ..scenario.policy, max_lag: 1_000_000, budget: 1_000_000 }
+  cold = Recount.of(Scenario { ..scenario, policy: unlimited }).summary()
+  var totals = List<Text>()
+  for at, (label, number) in warm.summary() {
+    totals.push("{label} {shown(number)} {shown(cold[at].1)}")
+  }
+
+  var samples = List<Text>()
+  for at, row in warm.progress {
+    if at % ticks.ceil_div(12) == 0 or at == ticks - 1 { samples.push(row) }
+  }
+
+  with_tool(() => {
+    output = run_command(command_line(scenario)).stdout
+    [_, story, progress, summary] = output.split_text("\n\n") else panic("it prints four sections")
+    expect rows_of(summary) == totals
+    expect rows_of(progress) == samples
+    expect rows_of(story).filter(row => row.contains(" from worker ") or row.contains(" resumes "))
+      == warm.story
   })
 }

@@ -9,7 +9,7 @@ pub type Network<T> {
   rng: random.Rng,
   max_delay: Positive,
   faults: Faults,
-  due: Map<Tick, List<T>>,
+  pub readonly due: Map<Tick, List<T>>,  // the messages on their way, by the tick that they arrive
 }
 
 pub fn Network.new(seed: Int, max_delay: Positive, faults: Faults) -> Network<T> {
