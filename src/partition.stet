@@ -42,15 +42,28 @@ pub type Partition {
 }
   claim @last_health is not :silent
   claim @changes.start == 0
+  // Only a request can move the task, change its health or add to its log.
+  claim every method except [handle, hear_owner] {
+    identical(self, Partition { ..old self, arrived: @arrived })
+  }
 
 // Starts a task whose owner has already processed `history` inputs.
 pub fn Partition.new(task: TaskId, owner: WorkerId, history: Size) -> Partition {
+  claim result.owner == owner and result.heard_at == 0 and result.last_health is :running
+  claim result.changes.task == task
+    and result.changes.end() == history
+    and result.arrived == history
+
   Partition { changes: Totals.new(task).process(history), arrived: history, owner }
 }
 
 pub fn Partition.add_inputs(edit self, count: Size) { @arrived += count }
 
 pub fn Partition.status(self, policy: Policy, now: Tick) -> Status {
+  claim result.owner == @owner and result.epoch == @epoch
+  claim result.end == @changes.end() and result.arrived == @arrived
+  claim result.health == if now - @heard_at > policy.timeout() { :silent } else { @last_health }
+
   health = @health(policy, now)
   Status { owner: @owner, epoch: @epoch, health, end: @changes.end(), arrived: @arrived }
 }
@@ -91,11 +104,22 @@ pub fn Partition.handle(edit self, request: Request, policy: Policy, now: Tick) 
       and bid.epoch == old @epoch
   }
 
-  // A task becomes healthy with its owner's commit, and only its owner can end that.
-  claim if request.worker == old @owner and request.sent_at >= old @heard_at {
-    @heard_at == request.sent_at and (@last_health is :running) == (request.ask is :commit(_))
-  } else if @owner == old @owner {
+  // A task becomes healthy with its owner's commit, and only its owner or a move can end that. A
+  // winning bid counts as the new owner's first request.
+  claim if @owner != old @owner or (request.worker == @owner and request.sent_at >= old @heard_at) {
+    @heard_at == request.sent_at and match request.ask {
+      :commit(_) => @last_health is :running
+      :fetch(start, count, _) => @last_health is :rebuilding(reach) and reach == start + count
+    }
+  } else {
     @heard_at == old @heard_at and @last_health == old @last_health
+  }
+
+  // A new owner isn't taken for dead before it has had three round trips to be heard again.
+  claim if @owner != old @owner and now - request.sent_at <= policy.max_delay {
+    every later: Tick {
+      if later <= now + 6 * policy.max_delay { @status(policy, later).health is not :silent }
+    }
   }
 
   // A bid for the current epoch always wins if it's within the allowed lag, or the owner has gone
@@ -113,6 +137,18 @@ pub fn Partition.handle(edit self, request: Request, policy: Policy, now: Tick) 
     @changes.end() == changes.end()
   } else {
     @changes.end() == (old @changes).end()
+  }
+
+  claim @changes.task == old @changes.task and @arrived == old @arrived
+
+  // The reply names its request, and gives the true owner and end, as they are after that request.
+  claim result.asked_at == request.sent_at and result.changes.task == request.task
+  claim result.status.owner == @owner and result.status.end == @changes.end()
+  claim result.status == @status(policy, now)
+
+  // A fetch gets all that it asked for, as far as the log goes.
+  claim if request.ask is :fetch(start, count, _) {
+    result.changes.start == start and result.changes.end() == min(start + count, @changes.end())
   }
 
   if request.ask is :fetch(_, _, some(bid))

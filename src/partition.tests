@@ -77,3 +77,10 @@ test "a fetch stops at its count or at the end of the log" {
   expect partition.ask(1, :fetch(20, 30, none), 1).changes.end() == 50
   expect partition.ask(1, :fetch(90, 30, none), 1).changes.end() == 100
 }
+
+test "a new owner is timed from its bid, however long the old one had been silent" {
+  var partition = sample()
+  expect partition.bid(1, epoch: 0, position: 40, now: 500) == 1
+  expect partition.bid(2, epoch: 1, position: 40, now: 524) == 1
+  expect partition.bid(2, epoch: 1, position: 40, now: 525) == 2
+}

@@ -21,7 +21,11 @@ pub fn Policy.round_trip(self) -> Size { 2 * @max_delay }
 
 // A node that hasn't been heard for longer than this is taken for dead. It leaves time for a few
 // messages in a row to be lost.
-pub fn Policy.timeout(self) -> Size { 4 * max(@report_every, @round_trip()) }
+pub fn Policy.timeout(self) -> Size {
+  claim result == max(4 * @report_every, 8 * @max_delay)
+
+  4 * max(@report_every, @round_trip())
+}
 
 // The policy to compare with: every task moves as soon as the load calls for it, however far behind
 // its new owner is.
