@@ -24,6 +24,19 @@ pub type Replica {
   asked_at: Tick? = none,
   uncommitted: Changes? = none,
 }
+  claim @totals.position <= @fetched.end()
+
+  // A commit in hand goes from where this copy is to the last input that it has been told of.
+  claim if @uncommitted is some(changes) {
+    @status is some(status)
+      and status.owner == @worker
+      and status.end <= @totals.position
+      and changes.start == @totals.position
+      and changes.end() == status.arrived
+  }
+
+  // Only the log can tell a copy who the owner is, and a crash makes it forget.
+  claim every method except [receive] { @status == old @status or @status is none }
 
 pub fn Replica.from_disk(worker: WorkerId, take checkpoint: Totals) -> Replica {
   fetched = Changes.empty(checkpoint.task, checkpoint.position)
@@ -37,11 +50,24 @@ pub fn Replica.of_owner(take totals: Totals, take status: Status) -> Replica {
 
 pub fn Replica.save(edit self) { @checkpoint = @totals }
 
-pub fn Replica.crash(edit self) { self = Replica.from_disk(@worker, @checkpoint) }
+pub fn Replica.crash(edit self) {
+  claim @totals == old @checkpoint and @status is none and @order == Order {}
+
+  self = Replica.from_disk(@worker, @checkpoint)
+}
 
 pub fn Replica.obey(edit self, take order: Order) { @order = order }
 
 pub fn Replica.role(self, now: Tick) -> Role {
+  // A copy that isn't the owner's does nothing without its own unexpired permit.
+  claim (result is :warming) == (@status?.owner != @worker and @is_permitted(now))
+
+  // The owner's copy runs once it has replayed all that the log held at its last reply.
+  claim (result is :running | :restoring) == (@status?.owner == @worker)
+  claim if @status is some(status) and status.owner == @worker {
+    (result is :running) == (@totals.position >= status.end)
+  }
+
   if @status is some(status) and status.owner == @worker {
     return if @totals.position < status.end { :restoring } else { :running }
   }
@@ -49,6 +75,13 @@ pub fn Replica.role(self, now: Tick) -> Role {
   slot = Slot { task: @totals.task, worker: @worker }
   is_permitted = @order.permit is some(permit) and permit.slot == slot and now < permit.until
   if is_permitted { :warming } else { :idle }
+}
+
+spec fn Replica.is_permitted(self, now: Tick) -> Bool {
+  @order.permit is some(permit)
+    and now < permit.until
+    and permit.slot.worker == @worker
+    and permit.slot.task == @totals.task
 }
 
 // How far behind this copy is, as far as it knows.
@@ -59,12 +92,7 @@ pub fn Replica.replay(edit self, limit: Size, now: Tick) -> Size {
   claim result <= limit and @totals.position == old @totals.position + result
 
   // A copy of another worker's task replays only under its own unexpired permit.
-  claim if result > 0 and @status?.owner != @worker {
-    @order.permit is some(permit)
-      and now < permit.until
-      and permit.slot.worker == @worker
-      and permit.slot.task == @totals.task
-  }
+  claim if result > 0 and @status?.owner != @worker { @is_permitted(now) }
 
   if @role(now) is :idle | :running { return 0 }
 
@@ -79,9 +107,24 @@ pub fn Replica.request(edit self, policy: Policy, now: Tick) -> Request? {
     @status is some(status) and status.owner == @worker and @totals.position >= status.end
   }
 
+  // A commit starts where this copy has really got to, and stops at the last input that it knows
+  // of.
+  claim if result is some(request) and request.ask is :commit(changes) {
+    changes.start == @totals.position and changes.end() == @status?.arrived
+  }
+
+  claim if result is some(request) {
+    request.worker == @worker and request.task == @totals.task and request.sent_at == now
+  }
+
   // A bid says how far this copy has really replayed.
   claim if result is some(request) and request.ask is :fetch(_, _, some(bid)) {
-    bid.position == @totals.position and request.worker == @worker and request.task == @totals.task
+    bid.position == @totals.position
+  }
+
+  // The log takes the end of a fetch as the furthest that its sender can be.
+  claim if result is some(request) and request.ask is :fetch(start, _, _) {
+    @totals.position <= start
   }
 
   if @asked_at is some(asked_at) and now - asked_at < policy.round_trip() { return none }
@@ -99,6 +142,8 @@ pub fn Replica.request(edit self, policy: Policy, now: Tick) -> Request? {
 
 // A commit that got no reply is sent again as it was. An empty one shows that the owner is alive.
 fn Replica.next_commit(edit self) -> Changes {
+  proved require @status is some(told) and told.owner == @worker and @totals.position >= told.end
+
   status = @status else panic("a running copy has heard from the log")
   changes = @uncommitted else @totals.process(status.arrived)
   @uncommitted = changes
@@ -119,7 +164,8 @@ pub fn Replica.receive(edit self, take reply: Reply) {
   claim @totals.position == old @totals.position
     or (reply.status.owner == @worker and @totals.position == reply.status.end)
 
-  claim @status == old @status or @status == reply.status
+  // It believes the reply to its open request, and no other.
+  claim if old @asked_at == reply.asked_at { @status == reply.status } else { self == old self }
 
   // Anything else is a duplicate, or answers a request from before a crash.
   if @asked_at != reply.asked_at { return }
