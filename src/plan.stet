@@ -1,6 +1,11 @@
 // The coordinator's choices in one round: who should run each task now, and which moves to prepare.
 // They rest on old reports, so they are only proposals, and the log may refuse them.
-import ./balance { Balance }
+part proofs/plan
+
+import ./balance {
+  Balance, distance, gain_of_a_move, givers_do_not_take, giving_level, is_moved, some_move_gains,
+  taking_level,
+}
 import ./inputs { TaskId }
 import ./partition { Epoch, Status }
 import ./policy { WorkerId }
@@ -36,14 +41,69 @@ pub type Plan {
   pub readonly moves: Map<TaskId, Move> = Map(),
   loads: Map<WorkerId, Size>,  // These are as they will be when the whole plan is carried out.
 }
+  claim every task, move in @moves { move.task == task and @runners.has(task) }
+  // A load is the number of tasks that the worker will have.
+  claim every worker, load in @loads { load == tasks_bound_for(worker, @runners, @moves) }
+
+spec fn tasks_bound_for(
+  worker: WorkerId,
+  runners: Map<TaskId, WorkerId>,
+  moves: Map<TaskId, Move>,
+) -> Int {
+  runners.entry_list().count(runs => (moves.get(runs.key)?.to else runs.value) == worker)
+}
+
+// The fewest moves that would still be needed once the plan is carried out.
+pub spec fn Plan.moves_needed(self) -> Int { distance(@loads.values(), 0) }
+
+// The move is of a task that isn't moving yet, from a worker that can give to one that can take.
+pub spec fn Plan.is_gain(self, move: Move) -> Bool {
+  not @moves.has(move.task)
+    and @runners.get(move.task) is some(from)
+    and @loads.get(from) is some(from_load)
+    and @loads.get(move.to) is some(to_load)
+    and from_load > giving_level(@loads.values(), 0)
+    and to_load < taking_level(@loads.values(), 0)
+}
+
+// The log would let the move happen: it's from the task's owner, in this epoch.
+spec fn Plan.is_current(self, view: View, move: Move) -> Bool {
+  view.tasks.get(move.task) is some(status)
+    and status.epoch == move.epoch
+    and @runners.get(move.task) == status.owner
+}
+
+spec fn Plan.leaves_alone(self, view: View, task: TaskId) -> Bool {
+  if view.tasks.get(task) is some(status) and status.health is :running {
+    @runners.get(task) == if view.positions.has(status.owner) { some(status.owner) } else { none }
+  } else {
+    true
+  }
+}
 
 // Leaves each task where it is, unless its owner has gone silent, or is rebuilding state that
 // another worker has on its disk.
 pub fn Plan.new(view: View, max_lag: Size) -> Plan {
+  claim result.moves.is_empty()
+  claim every worker: WorkerId { result.loads.has(worker) == view.positions.has(worker) }
+
+  // A healthy task is given to nobody but its owner.
+  claim every task in 0..view.tasks.size { result.leaves_alone(view, task) }
+
   var plan = Plan { loads: Map.of(view.positions.keys(), worker => (worker, 0)) }
   var backlogs = copy plan.loads  // This has the records that each worker has yet to restore.
   var orphans = List<TaskId>()
   for task, status in view.tasks {
+    invariant plan.moves.is_empty()
+    invariant every done, _ in plan.runners { done < task }
+    invariant every worker: WorkerId { plan.loads.has(worker) == view.positions.has(worker) }
+    invariant every orphan in orphans { orphan < task and view.tasks[orphan].health is :silent }
+    invariant every done in 0..task { plan.leaves_alone(view, done) }
+    invariant every orphan in orphans { orphan < task and not plan.runners.has(orphan) }
+    invariant every j in 0..orphans.size {
+      every i in 0..j { orphans[i] < orphans[j] }
+    }
+
     if status.health is :silent {
       orphans.push(task)
       continue
@@ -56,7 +116,12 @@ pub fn Plan.new(view: View, max_lag: Size) -> Plan {
   }
 
   // Each goes to the worker that could resume it soonest, even if that leaves the load uneven.
-  for task in orphans {
+  for at, task in orphans {
+    invariant plan.moves.is_empty()
+    invariant every worker: WorkerId { plan.loads.has(worker) == view.positions.has(worker) }
+    invariant every done in 0..view.tasks.size { plan.leaves_alone(view, done) }
+    invariant every i in at..orphans.size { not plan.runners.has(orphans[i]) }
+
     workers = view.positions.keys()
     heir = workers.min_by(worker => {
       (backlogs[worker] + view.lag(task, worker), plan.loads[worker], worker)
@@ -70,12 +135,16 @@ pub fn Plan.new(view: View, max_lag: Size) -> Plan {
 }
 
 fn Plan.run(edit self, task: TaskId, worker: WorkerId) {
+  proved require not @runners.has(task)
+
   @runners[task] = worker
   @loads[worker] += 1
 }
 
 // Whether the move is still possible, and would bring the load closer to even.
 pub fn Plan.is_useful(self, view: View, move: Move) -> Bool {
+  claim result == (@is_current(view, move) and @is_gain(move))
+
   balance = Balance.of(@loads.values())
   move.epoch == view.tasks[move.task].epoch
     and @can_leave(view, balance, move.task)
@@ -93,23 +162,65 @@ fn Plan.can_receive(self, balance: Balance, worker: WorkerId) -> Bool {
 
 // The useful move with the least to replay. So state that's left on a disk is used first.
 pub fn Plan.cheapest_move(self, view: View) -> Move? {
+  claim if result is some(move) { @is_current(view, move) and @is_gain(move) }
+
+  // It finds a move whenever there's a useful one.
+  claim if result is none {
+    every move: Move { not (@is_current(view, move) and @is_gain(move)) }
+  }
+
   balance = Balance.of(@loads.values())
   takers = @loads.keys().filter(worker => @can_receive(balance, worker))
+  prove every worker, load in @loads {
+    if load < taking_level(@loads.values(), 0) { takers.has(worker) }
+  }
+
   emptiest = try takers.min_by(worker => (@loads[worker], worker))
 
   // Any taker is as good as another for a task that it has no copy of.
   var options = List.filled_by(view.tasks.size, task => (task, emptiest))
   for worker in takers {
-    for task, _ in view.positions[worker] { options.push((task, worker)) }
+    invariant every option in options { takers.has(option.1) }
+    invariant options.size >= view.tasks.size
+      and every task in 0..view.tasks.size { options[task].0 == task }
+
+    for task, _ in view.positions[worker] {
+      invariant every option in options { takers.has(option.1) }
+      invariant options.size >= view.tasks.size
+        and every each in 0..view.tasks.size { options[each].0 == each }
+
+      options.push((task, worker))
+    }
   }
 
+  prove every task in 0..view.tasks.size { options.has((task, options[task].1)) }
   options.retain(((task, _)) => @can_leave(view, balance, task))
+  prove every task in 0..view.tasks.size {
+    if @can_leave(view, balance, task) { options.size > 0 }
+  }
+
   (task, to) = try options.min_by(((task, to)) => (view.lag(task, to), @loads[to], task, to))
   Move { task, epoch: view.tasks[task].epoch, to }
 }
 
 pub fn Plan.add(edit self, move: Move) {
+  proved require @is_gain(move)
+
+  // Each move in a plan brings the load one move closer to even.
+  claim @moves_needed() == (old self).moves_needed() - 1
+
+  spec before = @loads.values()
+  spec from = @loads.keys().find(@runners[move.task]) else 0
+  spec to = @loads.keys().find(move.to) else 0
+  spec earlier = @moves
   @loads[@runners[move.task]] -= 1
   @loads[move.to] += 1
   @moves[move.task] = move
+  prove every worker, load in @loads { load == tasks_bound_for(worker, @runners, @moves) } by {
+    one_more_move(@runners, earlier, @moves, move, worker)
+  }
+
+  proof givers_do_not_take(before, 0)
+  prove is_moved(before, @loads.values(), from, to)
+  proof gain_of_a_move(before, @loads.values(), 0, from, to)
 }

@@ -80,18 +80,24 @@ pub proof fn gain_of_a_placement(before: [Size], after: [Size], stranded: Size, 
   over_and_under(before, high)
 }
 
-// Until the load is even there is a taker, and a stranded task or a giver, who is someone else.
+// Until the load is even there is a taker, and a stranded task or a giver.
 pub proof fn some_move_gains(loads: [Size], stranded: Size) {
   require loads.size > 0, distance(loads, stranded) > 0
 
   claim any load in loads { load < taking_level(loads, stranded) }
   claim stranded > 0 or any load in loads { load > giving_level(loads, stranded) }
-  claim giving_level(loads, stranded) >= 0
-  claim taking_level(loads, stranded) <= giving_level(loads, stranded) + 1
 
   share_bounds(loads, stranded)
   over_and_under(loads, low_share(loads, stranded))
   over_and_under(loads, high_share(loads, stranded))
+}
+
+// A giver has a task to give, and is never a taker too.
+pub proof fn givers_do_not_take(loads: [Size], stranded: Size) {
+  claim giving_level(loads, stranded) >= 0
+  claim taking_level(loads, stranded) <= giving_level(loads, stranded) + 1
+
+  if loads.size > 0 { share_bounds(loads, stranded) }
 }
 
 proof fn share_bounds(loads: [Size], stranded: Size) {
