@@ -13,7 +13,7 @@ pub type Permit { pub readonly slot: Slot, pub readonly until: Tick }
 
 pub type Budget {
   pub readonly limit: Size,
-  now: Tick = 0,
+  pub readonly now: Tick = 0,
   held_until: Map<Slot, Tick> = Map(),
   issued: ProofOnly<List<Permit>> = proof_only([]),
 }
@@ -22,6 +22,15 @@ pub type Budget {
   claim every permit in @issued {
     permit.until <= @now or (@held_until.get(permit.slot) else 0) >= permit.until
   }
+
+pub spec fn Budget.has_issued(self, permit: Permit) -> Bool { @issued.has(permit) }
+
+// This is what the `earlier` budget has become: it has the same limit, and forgets no permit.
+pub spec fn Budget.continues(self, earlier: Budget) -> Bool {
+  @limit == earlier.limit and every permit: Permit {
+    if earlier.has_issued(permit) { @has_issued(permit) }
+  }
+}
 
 pub fn Budget.new(limit: Size) -> Budget { Budget { limit } }
 

@@ -12,13 +12,18 @@ import ./worker { LagReport, Orders }
 pub data LogReport { sent_at: Tick, tasks: List<Status> }
 
 pub type Coordinator {
-  budget: Budget,
+  pub readonly budget: Budget,
   log_report: LogReport? = none,
   lag_reports: Map<WorkerId, LagReport> = Map(),
   moves: List<Move> = [],  // These are being warmed for.
 }
+  // It has one budget for good.
+  claim every method { @budget.continues(old @budget) }
+  claim every method except [round, plan_moves] { @budget.now == old @budget.now }
 
 pub fn Coordinator.new(policy: Policy) -> Coordinator {
+  claim result.budget.limit == policy.budget and result.budget.now == 0
+
   Coordinator { budget: Budget.new(policy.budget) }
 }
 
@@ -34,6 +39,10 @@ pub fn Coordinator.read_lag_report(edit self, take report: LagReport) {
 
 // Returns the orders for each worker that seems to be alive.
 pub fn Coordinator.round(edit self, policy: Policy, now: Tick) -> Map<WorkerId, Orders> {
+  // Every permit in the orders comes from that budget.
+  claim every _, orders in result { orders.are_paid_by(@budget) }
+  claim @budget.now == now or @budget.now == old @budget.now
+
   view = @view(policy, now) else return Map()
   var plan = Plan.new(view, policy.max_lag)
   permits = @plan_moves(edit plan, view, policy, now)
@@ -70,6 +79,9 @@ fn Coordinator.plan_moves(
   policy: Policy,
   now: Tick,
 ) -> Map<TaskId, Permit> {
+  claim every _, permit in result { @budget.has_issued(permit) }
+  claim @budget.now == now
+
   @budget.advance(now)
   var permits = Map<TaskId, Permit>()
   for move in copy @moves {

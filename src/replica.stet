@@ -1,6 +1,6 @@
 // One worker's copy of one task, and its conversation with the log. It has one request open at a
 // time, and asks again when the reply comes or can no longer come.
-import ./budget { Permit, Slot }
+import ./budget { Budget, Permit, Slot }
 import ./partition { Ask, Bid, Epoch, Reply, Request, Status }
 import ./policy { Policy, Tick, WorkerId }
 import ./totals { Changes, Totals }
@@ -13,6 +13,10 @@ pub type Role =
 
 // What the coordinator wants of a copy: to warm, to bid for the task, both or neither.
 pub data Order { permit: Permit? = none, bid_for: Epoch? = none }
+
+pub spec fn Order.is_paid_by(self, budget: Budget) -> Bool {
+  if @permit is some(permit) { budget.has_issued(permit) } else { true }
+}
 
 pub type Replica {
   pub readonly worker: WorkerId,

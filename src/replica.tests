@@ -1,4 +1,3 @@
-import ./budget { Budget }
 import ./partition { Partition }
 
 const rules = Policy { max_lag: 10, replay_rate: 5 }

@@ -1,5 +1,6 @@
 // A worker keeps a copy of each task that it has ever run or warmed, and shares its replay rate
 // among them.
+import ./budget { Budget }
 import ./inputs { TaskId }
 import ./partition { Reply, Request }
 import ./policy { Policy, Tick, WorkerId }
@@ -8,6 +9,10 @@ import ./totals { Totals }
 
 // All that the coordinator wants of one worker. These replace any older orders.
 pub data Orders { sent_at: Tick, by_task: Map<TaskId, Order> }
+
+pub spec fn Orders.are_paid_by(self, budget: Budget) -> Bool {
+  every _, order in @by_task { order.is_paid_by(budget) }
+}
 
 // How far each of a worker's copies has got, including those that are only left on its disk.
 pub data LagReport { worker: WorkerId, sent_at: Tick, positions: Map<TaskId, Size> }

@@ -1,4 +1,4 @@
-import ./budget { Budget, Slot }
+import ./budget { Slot }
 import ./partition { Partition }
 
 const rules = Policy { replay_rate: 10, report_every: 1, checkpoint_every: 4 }
