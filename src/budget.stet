@@ -25,6 +25,11 @@ pub type Budget {
 
 pub spec fn Budget.has_issued(self, permit: Permit) -> Bool { @issued.has(permit) }
 
+// It has issued a permit that lets this copy warm at this tick.
+pub spec fn Budget.allows(self, task: TaskId, worker: WorkerId, now: Int) -> Bool {
+  any permit in @issued { permit.slot == Slot { task, worker } and now < permit.until }
+}
+
 // This is what the `earlier` budget has become: it has the same limit, and forgets no permit.
 pub spec fn Budget.continues(self, earlier: Budget) -> Bool {
   @limit == earlier.limit and every permit: Permit {
@@ -62,4 +67,13 @@ pub fn Budget.permit(edit self, slot: Slot, ticks: Size) -> Permit? {
   @held_until[slot] = max(@held_until.get(slot) else 0, permit.until)
   @issued = proof_only(@issued + [permit])
   permit
+}
+
+// Copies that each hold an unexpired permit from this budget are no more than its limit.
+pub proof fn permits_are_limited(budget: Budget, copies: [(TaskId, WorkerId)], now: Tick) {
+  require budget.now <= now, copies.all_distinct(each => each)
+  require every each in copies { budget.allows(each.0, each.1, now) }
+  claim copies.size <= budget.limit
+
+  pigeonhole(copies, each => Slot { task: each.0, worker: each.1 }, budget.held_until.keys())
 }

@@ -1,5 +1,6 @@
 // The simulated cluster. Its nodes are the workers, the coordinator and the log server, and they
 // learn about each other only through the network.
+import ./budget { Budget, permits_are_limited }
 import ./coordinator { Coordinator, LogReport }
 import ./events { Event, Machine, Script }
 import ./inputs { TaskId }
@@ -37,6 +38,10 @@ fn Message.worker(self) -> WorkerId? {
   }
 }
 
+spec fn Message.is_paid_by(self, budget: Budget) -> Bool {
+  if self is :orders(_, orders) { orders.are_paid_by(budget) } else { true }
+}
+
 // A change of owner, with the task's health just before it.
 pub data Handover { task: TaskId, from: WorkerId, to: WorkerId, lag: Size, health: Health }
 
@@ -59,15 +64,30 @@ pub type Cluster {
   now: Tick = 0,
   events_done: Size = 0,
 }
+  claim every method { identical(@scenario, old @scenario) }
+  claim every id, each in @workers { each.id == id }
+
+  // Every permit, in a worker's hands or on its way, is from the coordinator's one budget.
+  claim @coordinator.budget.limit == @scenario.policy.budget and @coordinator.budget.now <= @now
+  claim every each in @workers { each.is_paid_by(@coordinator.budget) }
+  claim every _, messages in @network.due {
+    every message in messages { message.is_paid_by(@coordinator.budget) }
+  }
 
 // The tasks start out running, and dealt evenly among the first workers.
 pub fn Cluster.new(scenario: Scenario) -> Cluster {
+  claim identical(result.scenario, scenario)
+
   count = scenario.script.workers
   partitions =
     List.filled_by(scenario.tasks, task => { Partition.new(task, task % count, scenario.history) })
 
   var replicas = List.filled(count, List<Replica>())
   for task, each in partitions {
+    invariant every id, held in replicas {
+      every one in held { one.worker == id and one.order.permit is none }
+    }
+
     var totals = Totals.new(task)
     totals.replay(each.changes, scenario.history)
     replicas[each.owner].push(Replica.of_owner(totals, each.status(scenario.policy, 0)))
@@ -85,6 +105,9 @@ pub fn Cluster.new(scenario: Scenario) -> Cluster {
 
 // Runs one tick.
 pub fn Cluster.step(edit self) -> Step {
+  // The whole cluster never has more warm-up copies than its budget.
+  claim if @warming_copies() returns copies { copies.size <= @scenario.policy.budget }
+
   var step = Step { at: @now }
   while @scenario.script.events.get(@events_done) is some(event) and event.at == @now {
     step.events.push(event)
@@ -104,6 +127,7 @@ pub fn Cluster.step(edit self) -> Step {
 
   if @now % @scenario.policy.report_every == 0 { @run_round() }
   @now += 1
+  prove @coordinator.budget.now < @now
   step
 }
 
@@ -130,11 +154,16 @@ fn Cluster.is_connected(self, message: Message) -> Bool {
 }
 
 fn Cluster.send(edit self, take message: Message) {
+  proved require message.is_paid_by(@coordinator.budget)
+
   if @is_connected(message) { @network.send(message, @now) }
 }
 
 // What a worker sent before it crashed still arrives.
 fn Cluster.deliver(edit self, message: Message, edit step: Step) {
+  proved require message.is_paid_by(@coordinator.budget)
+  claim @coordinator.budget.continues(old @coordinator.budget)
+
   match message {
     :request(request) => @serve(request, edit step)
     :reply(to, reply) => if @machines[to].is_up { @workers[to].receive(reply) }
@@ -184,11 +213,32 @@ pub fn Cluster.running_copy(self, task: TaskId) -> read Replica? {
 
 // The copies that their workers were warming in the last tick, whatever the coordinator believes.
 pub fn Cluster.warming_copies(self) -> List<(TaskId, WorkerId)> {
+  require @now > 0
+  claim if @coordinator.budget.now < @now { result.size <= @scenario.policy.budget }
+
+  // It misses none.
+  claim every id, each in @workers {
+    every task, held in each.replicas {
+      if held.role(@now - 1) is :warming { result.has((task, id)) }
+    }
+  }
+
   var found = List<(TaskId, WorkerId)>()
   for id, each in @workers {
+    invariant found.all_distinct(one => one) and every one in found { one.1 < id }
+    invariant every one in found { @coordinator.budget.allows(one.0, one.1, @now - 1) }
+
     for task, held in each.replicas {
+      invariant found.all_distinct(one => one)
+      invariant every one in found { one.1 < id or (one.1 == id and not _rest.has(one.0)) }
+      invariant every one in found { @coordinator.budget.allows(one.0, one.1, @now - 1) }
+
       if held.role(@now - 1) is :warming { found.push((task, id)) }
     }
+  }
+
+  prove if @coordinator.budget.now < @now { found.size <= @scenario.policy.budget } by {
+    permits_are_limited(@coordinator.budget, found, @now - 1)
   }
 
   found

@@ -23,12 +23,12 @@ pub type Replica {
   pub readonly totals: Totals,
   checkpoint: Totals,  // This is on disk, and is all that survives a crash.
   fetched: Changes,    // This includes the records that have come and are yet to be replayed.
-  order: Order = Order {},
+  pub readonly order: Order = Order {},
   status: Status? = none,
   asked_at: Tick? = none,
   uncommitted: Changes? = none,
 }
-  claim @totals.position <= @fetched.end()
+  claim @totals.position <= @fetched.end() and @checkpoint.task == @totals.task
 
   // A commit in hand goes from where this copy is to the last input that it has been told of.
   claim if @uncommitted is some(changes) {
@@ -38,6 +38,9 @@ pub type Replica {
       and changes.start == @totals.position
       and changes.end() == status.arrived
   }
+
+  claim every method { @worker == old @worker and @totals.task == old @totals.task }
+  claim every method except [obey, crash] { @order == old @order }
 
   // Only the log can tell a copy who the owner is, and a crash makes it forget.
   claim every method except [receive] { @status == old @status or @status is none }

@@ -30,8 +30,24 @@ pub type Worker {
   pub readonly replicas: Map<TaskId, Replica>,
   orders_sent_at: Tick = 0,
 }
+  claim every task, each in @replicas { each.worker == @id and each.totals.task == task }
+  claim every method { @id == old @id }
+
+  // It gets permits only from orders.
+  claim every method except [obey] {
+    every budget: Budget {
+      if (old self).is_paid_by(budget) { @is_paid_by(budget) }
+    }
+  }
+
+pub spec fn Worker.is_paid_by(self, budget: Budget) -> Bool {
+  every _, each in @replicas { each.order.is_paid_by(budget) }
+}
 
 pub fn Worker.new(id: WorkerId, replicas: [Replica]) -> Worker {
+  proved require every each in replicas { each.worker == id and each.order.permit is none }
+  claim result.id == id and every budget: Budget { result.is_paid_by(budget) }
+
   Worker { id, replicas: Map.of(replicas, each => (each.totals.task, each)) }
 }
 
@@ -43,6 +59,10 @@ pub fn Worker.crash(edit self) {
 pub fn Worker.lose_disk(edit self) { self = Worker.new(@id, []) }
 
 pub fn Worker.obey(edit self, orders: Orders) {
+  claim every budget: Budget {
+    if (old self).is_paid_by(budget) and orders.are_paid_by(budget) { @is_paid_by(budget) }
+  }
+
   if orders.sent_at < @orders_sent_at { return }
 
   @orders_sent_at = orders.sent_at
