@@ -42,6 +42,15 @@ spec fn Message.is_paid_by(self, budget: Budget) -> Bool {
   if self is :orders(_, orders) { orders.are_paid_by(budget) } else { true }
 }
 
+// It speaks of none but the first `arrived` inputs.
+spec fn Message.is_within(self, arrived: Int) -> Bool {
+  match self {
+    :request(request) => request.is_within(arrived)
+    :reply(_, reply) => reply.status.arrived <= arrived
+    else => true
+  }
+}
+
 // A change of owner, with the task's health just before it.
 pub data Handover { task: TaskId, from: WorkerId, to: WorkerId, lag: Size, health: Health }
 
@@ -65,6 +74,7 @@ pub type Cluster {
   events_done: Size = 0,
 }
   claim every method { identical(@scenario, old @scenario) }
+  claim every method except [step] { @arrived() == (old self).arrived() }
   claim every id, each in @workers { each.id == id }
 
   // Every permit, in a worker's hands or on its way, is from the coordinator's one budget.
@@ -74,9 +84,20 @@ pub type Cluster {
     every message in messages { message.is_paid_by(@coordinator.budget) }
   }
 
+  // No worker and no message is ahead of the input.
+  claim every each in @partitions { each.arrived == @arrived() }
+  claim every each in @workers { each.is_within(@arrived()) }
+  claim every _, messages in @network.due {
+    every message in messages { message.is_within(@arrived()) }
+  }
+
+// Inputs arrive for all tasks at the same rate.
+spec fn Cluster.arrived(self) -> Size { @partitions.first()?.arrived else 0 }
+
 // The tasks start out running, and dealt evenly among the first workers.
 pub fn Cluster.new(scenario: Scenario) -> Cluster {
   claim identical(result.scenario, scenario)
+  claim every each in result.partitions { each.arrived == scenario.history }
 
   count = scenario.script.workers
   partitions =
@@ -86,6 +107,10 @@ pub fn Cluster.new(scenario: Scenario) -> Cluster {
   for task, each in partitions {
     invariant every id, held in replicas {
       every one in held { one.worker == id and one.order.permit is none }
+    }
+
+    invariant every held in replicas {
+      every one in held { task > 0 and one.is_within(scenario.history) }
     }
 
     var totals = Totals.new(task)
@@ -105,6 +130,8 @@ pub fn Cluster.new(scenario: Scenario) -> Cluster {
 
 // Runs one tick.
 pub fn Cluster.step(edit self) -> Step {
+  claim @partitions.is_empty() or @arrived() == (old self).arrived() + @scenario.input_rate
+
   // The whole cluster never has more warm-up copies than its budget.
   claim if @warming_copies() returns copies { copies.size <= @scenario.policy.budget }
 
@@ -154,14 +181,14 @@ fn Cluster.is_connected(self, message: Message) -> Bool {
 }
 
 fn Cluster.send(edit self, take message: Message) {
-  proved require message.is_paid_by(@coordinator.budget)
+  proved require message.is_paid_by(@coordinator.budget) and message.is_within(@arrived())
 
   if @is_connected(message) { @network.send(message, @now) }
 }
 
 // What a worker sent before it crashed still arrives.
 fn Cluster.deliver(edit self, message: Message, edit step: Step) {
-  proved require message.is_paid_by(@coordinator.budget)
+  proved require message.is_paid_by(@coordinator.budget) and message.is_within(@arrived())
   claim @coordinator.budget.continues(old @coordinator.budget)
 
   match message {
@@ -174,6 +201,8 @@ fn Cluster.deliver(edit self, message: Message, edit step: Step) {
 }
 
 fn Cluster.serve(edit self, request: Request, edit step: Step) {
+  proved require request.is_within(@arrived())
+
   before = @partitions[request.task].status(@scenario.policy, @now)
   reply = @partitions[request.task].handle(request, @scenario.policy, @now)
   if reply.status.owner != before.owner {

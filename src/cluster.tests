@@ -75,6 +75,9 @@ fn Watcher.step(edit self) {
     }
   }
 
+  arrived = @cluster.scenario.history + @cluster.scenario.input_rate * @cluster.now
+  expect @cluster.partitions.all(each => each.changes.end() <= arrived)
+
   for task in 0..tasks {
     totals = @cluster.running_copy(task)?.totals else {
       @downtime += 1

@@ -16,6 +16,11 @@ pub type Ask = commit(Changes) | fetch(start: Size, count: Size, bid: Bid?)
 
 pub data Request { task: TaskId, worker: WorkerId, sent_at: Tick, ask: Ask }
 
+// It commits none but the first `arrived` inputs.
+pub spec fn Request.is_within(self, arrived: Int) -> Bool {
+  if @ask is :commit(changes) { changes.end() <= arrived } else { true }
+}
+
 pub type Health =
   | running
   // The owner has asked for the records up to here, and can't be further.
@@ -42,6 +47,8 @@ pub type Partition {
 }
   claim @last_health is not :silent
   claim @changes.start == 0
+  // The log holds only inputs that have arrived.
+  claim @changes.end() <= @arrived
   // Only a request can move the task, change its health or add to its log.
   claim every method except [handle, hear_owner] {
     identical(self, Partition { ..old self, arrived: @arrived })
@@ -57,7 +64,11 @@ pub fn Partition.new(task: TaskId, owner: WorkerId, history: Size) -> Partition 
   Partition { changes: Totals.new(task).process(history), arrived: history, owner }
 }
 
-pub fn Partition.add_inputs(edit self, count: Size) { @arrived += count }
+pub fn Partition.add_inputs(edit self, count: Size) {
+  claim @arrived == old @arrived + count
+
+  @arrived += count
+}
 
 pub fn Partition.status(self, policy: Policy, now: Tick) -> Status {
   claim result.owner == @owner and result.epoch == @epoch
@@ -85,6 +96,7 @@ fn Partition.accepts(self, bid: Bid, policy: Policy, now: Tick) -> Bool {
 
 pub fn Partition.handle(edit self, request: Request, policy: Policy, now: Tick) -> Reply {
   require request.task == @changes.task
+  proved require request.is_within(@arrived)
 
   // A healthy task moves only to a copy within the allowed lag. One that is being rebuilt may also
   // go to a copy that's ahead of its owner.
@@ -170,6 +182,8 @@ pub fn Partition.handle(edit self, request: Request, policy: Policy, now: Tick) 
 }
 
 fn Partition.hear_owner(edit self, request: Request) {
+  proved require request.is_within(@arrived)
+
   if request.sent_at >= @heard_at {
     @heard_at = request.sent_at
     @last_health = match request.ask {

@@ -14,6 +14,7 @@ fn Partition.bid(edit self, worker: WorkerId, epoch: Epoch, position: Size, now:
 
 // Returns the end of the log after the commit.
 fn Partition.commit(edit self, worker: WorkerId, start: Size, end: Size, now: Tick) -> Size {
+  @add_inputs(max(end - @arrived, 0))  // No worker commits inputs before they arrive.
   @ask(worker, :commit(Totals.new(0).process(end).between(start, end)), now).status.end
 }
 

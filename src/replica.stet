@@ -45,6 +45,11 @@ pub type Replica {
   // Only the log can tell a copy who the owner is, and a crash makes it forget.
   claim every method except [receive] { @status == old @status or @status is none }
 
+// It has been told of none but the first `arrived` inputs.
+pub spec fn Replica.is_within(self, arrived: Int) -> Bool {
+  if @status is some(status) { status.arrived <= arrived } else { true }
+}
+
 pub fn Replica.from_disk(worker: WorkerId, take checkpoint: Totals) -> Replica {
   fetched = Changes.empty(checkpoint.task, checkpoint.position)
   Replica { worker, totals: checkpoint, checkpoint, fetched }

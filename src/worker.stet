@@ -40,6 +40,17 @@ pub type Worker {
     }
   }
 
+  // It learns of inputs only from replies.
+  claim every method except [receive] {
+    every arrived: Size {
+      if (old self).is_within(arrived) { @is_within(arrived) }
+    }
+  }
+
+pub spec fn Worker.is_within(self, arrived: Int) -> Bool {
+  every _, each in @replicas { each.is_within(arrived) }
+}
+
 pub spec fn Worker.is_paid_by(self, budget: Budget) -> Bool {
   every _, each in @replicas { each.order.is_paid_by(budget) }
 }
@@ -47,6 +58,10 @@ pub spec fn Worker.is_paid_by(self, budget: Budget) -> Bool {
 pub fn Worker.new(id: WorkerId, replicas: [Replica]) -> Worker {
   proved require every each in replicas { each.worker == id and each.order.permit is none }
   claim result.id == id and every budget: Budget { result.is_paid_by(budget) }
+
+  claim every arrived: Size {
+    if every each in replicas { each.is_within(arrived) } { result.is_within(arrived) }
+  }
 
   Worker { id, replicas: Map.of(replicas, each => (each.totals.task, each)) }
 }
@@ -73,11 +88,21 @@ pub fn Worker.obey(edit self, orders: Orders) {
 }
 
 pub fn Worker.receive(edit self, take reply: Reply) {
+  claim every arrived: Size {
+    if (old self).is_within(arrived) and reply.status.arrived <= arrived { @is_within(arrived) }
+  }
+
   // The copy is missing if the disk was lost after it asked.
   if edit @replicas.get(reply.changes.task) is some(asker) { asker.receive(reply) }
 }
 
 pub fn Worker.step(edit self, policy: Policy, now: Tick) -> Work {
+  claim every arrived: Size {
+    if (old self).is_within(arrived) {
+      every request in result.requests { request.is_within(arrived) }
+    }
+  }
+
   // A task that is down comes before any warm-up.
   restored = @replay(:restoring, policy.replay_rate, now)
   warmed = @replay(:warming, policy.replay_rate - restored, now)
