@@ -54,6 +54,10 @@ spec fn Message.is_within(self, arrived: Int) -> Bool {
 // A change of owner, with the task's health just before it.
 pub data Handover { task: TaskId, from: WorkerId, to: WorkerId, lag: Size, health: Health }
 
+spec fn Handover.keeps_to(self, max_lag: Size) -> Bool {
+  @health is not :running or @lag <= max_lag
+}
+
 // What happened in one tick.
 pub data Step {
   at: Tick,
@@ -132,6 +136,13 @@ pub fn Cluster.new(scenario: Scenario) -> Cluster {
 pub fn Cluster.step(edit self) -> Step {
   claim @partitions.is_empty() or @arrived() == (old self).arrived() + @scenario.input_rate
 
+  // A healthy task moves only within the scenario's allowed lag, and no move goes unlisted.
+  claim every moved in result.handovers { moved.keeps_to(@scenario.policy.max_lag) }
+  claim every task, each in @partitions {
+    each.owner == (old @partitions).get(task)?.owner
+      or result.handovers.any(moved => moved.task == task)
+  }
+
   // The whole cluster never has more warm-up copies than its budget.
   claim if @warming_copies() returns copies { copies.size <= @scenario.policy.budget }
 
@@ -202,6 +213,20 @@ fn Cluster.deliver(edit self, message: Message, edit step: Step) {
 
 fn Cluster.serve(edit self, request: Request, edit step: Step) {
   proved require request.is_within(@arrived())
+
+  // A move is listed with the real lag, and the health that the log saw just before it.
+  claim if (old @partitions).get(request.task) is some(was)
+      and @partitions.get(request.task)?.owner != was.owner {
+    step.handovers.last() is some(moved)
+      and step.handovers == (old step.handovers) + [moved]
+      and moved.task == request.task
+      and moved.health == was.status(@scenario.policy, @now).health
+      and request.ask is :fetch(_, _, some(bid))
+      and moved.lag == was.changes.end() - bid.position
+      and moved.keeps_to(@scenario.policy.max_lag)
+  } else {
+    step.handovers == old step.handovers
+  }
 
   before = @partitions[request.task].status(@scenario.policy, @now)
   reply = @partitions[request.task].handle(request, @scenario.policy, @now)
