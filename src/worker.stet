@@ -97,6 +97,7 @@ pub fn Worker.receive(edit self, take reply: Reply) {
 }
 
 pub fn Worker.step(edit self, policy: Policy, now: Tick) -> Work {
+  claim result.warmed + result.restored <= policy.replay_rate
   claim every arrived: Size {
     if (old self).is_within(arrived) {
       every request in result.requests { request.is_within(arrived) }
