@@ -279,11 +279,7 @@ pub fn Cluster.warming_copies(self) -> List<(TaskId, WorkerId)> {
 
   var found = List<(TaskId, WorkerId)>()
   for id, each in @workers {
-    invariant found.all_distinct(one => one) and every one in found { one.1 < id }
-    invariant every one in found { @coordinator.budget.allows(one.0, one.1, @now - 1) }
-
     for task, held in each.replicas {
-      invariant found.all_distinct(one => one)
       invariant every one in found { one.1 < id or (one.1 == id and not _rest.has(one.0)) }
       invariant every one in found { @coordinator.budget.allows(one.0, one.1, @now - 1) }
 

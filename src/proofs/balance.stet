@@ -29,11 +29,8 @@ pub proof fn none_are_needed_just_when_even(loads: [Size], stranded: Size) {
   claim (distance(loads, stranded) == 0) == (stranded == 0 and is_even(loads))
 
   if loads.size > 0 {
-    share_bounds(loads, stranded)
     over_and_under(loads, low_share(loads, stranded))
     over_and_under(loads, low_share(loads, stranded) + 1)
-    over_and_under(loads, high_share(loads, stranded))
-    over_and_under(loads, high_share(loads, stranded) - 1)
   }
 }
 
@@ -52,12 +49,9 @@ pub proof fn gain_of_a_move(before: [Size], after: [Size], stranded: Size, from:
   between = before.with_item_at(from, after[from])
   prove after == between.with_item_at(to, after[to])
   prove after.sum() == before.sum()
-  prove low_share(after, stranded) == low and high_share(after, stranded) == high
   prove over(after, high) == over(before, high) - Int(before[from] > high) + Int(before[to] >= high)
   prove under(after, low) == under(before, low) + Int(before[from] <= low) - Int(before[to] < low)
   share_bounds(before, stranded)
-  over_and_under(before, low)
-  over_and_under(before, high)
 }
 
 // So does placing a stranded task, just when it goes to a taker.
@@ -72,12 +66,8 @@ pub proof fn gain_of_a_placement(before: [Size], after: [Size], stranded: Size, 
   high = high_share(before, stranded)
   prove after == before.with_item_at(to, after[to])
   prove after.sum() == before.sum() + 1
-  prove low_share(after, stranded - 1) == low and high_share(after, stranded - 1) == high
   prove over(after, high) == over(before, high) + Int(before[to] >= high)
   prove under(after, low) == under(before, low) - Int(before[to] < low)
-  share_bounds(before, stranded)
-  over_and_under(before, low)
-  over_and_under(before, high)
 }
 
 // Until the load is even there is a taker, and a stranded task or a giver.
@@ -88,16 +78,12 @@ pub proof fn some_move_gains(loads: [Size], stranded: Size) {
   claim stranded > 0 or any load in loads { load > giving_level(loads, stranded) }
 
   share_bounds(loads, stranded)
-  over_and_under(loads, low_share(loads, stranded))
-  over_and_under(loads, high_share(loads, stranded))
 }
 
 // A giver has a task to give, and is never a taker too.
 pub proof fn givers_do_not_take(loads: [Size], stranded: Size) {
   claim giving_level(loads, stranded) >= 0
   claim taking_level(loads, stranded) <= giving_level(loads, stranded) + 1
-
-  if loads.size > 0 { share_bounds(loads, stranded) }
 }
 
 proof fn share_bounds(loads: [Size], stranded: Size) {

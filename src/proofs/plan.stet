@@ -9,13 +9,12 @@ pub proof fn uneven_load_has_a_move(plan: Plan, view: View) {
   loads = plan.loads.values()
   some_move_gains(loads, 0)
   givers_do_not_take(loads, 0)
+
+  // Some task of any giver can go to any taker.
   giver = plan.loads.entry_list().first_where(each => each.value > giving_level(loads, 0))
   taker = plan.loads.entry_list().first_where(each => each.value < taking_level(loads, 0))
-  prove giver is not none and taker is not none
   if giver is some(from) and taker is some(to) {
-    prove tasks_bound_for(from.key, plan.runners, plan.moves) > 0
     found = plan.runners.entry_list().first_where(runs => runs.value == from.key)
-    prove found is not none
     if found is some(runs) {
       move = Move { task: runs.key, epoch: view.tasks[runs.key].epoch, to: to.key }
       prove plan.is_current(view, move) and plan.is_gain(move)
