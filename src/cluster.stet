@@ -146,6 +146,10 @@ pub fn Cluster.step(edit self) -> Step {
   // The whole cluster never has more warm-up copies than its budget.
   claim if @warming_copies() returns copies { copies.size <= @scenario.policy.budget }
 
+  // Copies check their permits against the same tick that they are counted at.
+  claim before Replica.replay(_, _, tick) { tick == old @now }
+  claim @now == old @now + 1
+
   var step = Step { at: @now }
   while @scenario.script.events.get(@events_done) is some(event) and event.at == @now {
     step.events.push(event)
