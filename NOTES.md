@@ -20,7 +20,8 @@
 4. Totals after any move or crash equal those from processing each input once.
 5. Only a task's one owner can add to its change log.
 6. Once the faults stop, every task runs again and the load becomes even, if there is a budget and
-   a copy can get within the allowed lag.
+   a copy can get within the allowed lag. Without those, every task still runs again.
+7. A change log holds only inputs that have arrived.
 
 ## Other rules
 - All nodes share one clock. The coordinator and the log server never crash, and change logs are
@@ -38,6 +39,7 @@
 - Every move toward even load needs a slot of the budget, so with `--budget 0` there are none. A slot
   stays taken for two report intervals and one delay after its last order.
 - A warm-up that can't get within the allowed lag keeps its slot, and its task stays where it is.
+- A task whose owner is stopped or cut off counts as one move from even, even if no worker is left.
 - "Move at once" is the same run with no limit on lag or on the budget.
 - Events at the same tick happen in the order given. One that can't happen is refused before the run.
 - Inputs depend only on the task and the offset. `--seed` changes only the network.

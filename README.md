@@ -51,23 +51,55 @@ src/cluster.stet joins them up, and src/observer.stet takes the measurements.
 
 ## What's proved
 
-- Every copy's totals equal those from processing each input once, up to the point that the copy has
-  reached, whatever the network does.
-- The log lets a healthy task move only for a bid within the allowed lag, measured as the bid
-  arrives, and it accepts any such bid that isn't out of date. A bid says how far its copy had
-  really replayed when it was sent.
-- A worker commits only when the log's last reply named it the owner, and it has replayed all that
-  the log then held. The log grows only by its owner's commit, and only by one that starts at its end.
-- A budget's unexpired permits never cover more copies than its limit. A copy replays only under its
-  own unexpired permit, unless the log's last reply named it the owner.
+The proofs cover every run, whatever the network loses, repeats or reorders. They don't say that a
+run never stops with a panic.
 
-These are about one node at a time. That the whole cluster keeps the budget is checked at every tick
-of every run. Totals are also checked against the input at each resume, and for each running task at
-the end. A failed check stops the program.
+**Of the whole cluster**
+- After every tick, there are no more warm-up copies than the budget. A copy replays only under its
+  own unexpired permit, unless the log's last reply named it the owner, and every permit comes from
+  the coordinator's one budget.
+- Every copy's totals equal those from processing each input once, up to the point that the copy has
+  reached.
+- A task that the log holds to be healthy moves only for a bid within the allowed lag, measured as
+  the bid arrives.
+- A change log holds only inputs that have arrived.
+
+**Of the log server and of a worker's copy, each by itself**
+- A task is healthy from its owner's commit until the timeout passes, the owner fetches or the task
+  moves. A new owner counts as rebuilding, and is timed from its bid. If that took no longer than
+  `--delay`, the owner isn't taken for dead within the next three round trips.
+- The log accepts any bid within the allowed lag that isn't out of date. A bid says how far its copy
+  had really replayed when it was sent. NOTES.md has the case of a crash just after that.
+- The log's reply gives the true owner and end, as they are when it's sent. A copy believes only the
+  reply to its open request, and forgets it in a crash.
+- A copy resumes only when the log's last reply named it the owner, and it has replayed all that the
+  log then held. Its commit starts where it has really got to. The log grows only by its owner's
+  commit, and only by one that starts at its end.
+- A worker replays no more in a tick than its rate.
+
+**Of the planning** (src/proofs/)
+- For any loads, the count of moves from even is the fewest that would do. It's 0 just when the load
+  is even, no move lowers it by more than one, and some move lowers it if any worker is working.
+- Each move that a plan adds toward even load lowers that count by one. If the load is uneven, and
+  the plan has so far left every task with its owner, the planner finds such a move.
+- Those are the loads that the coordinator expects from its late reports. That the real cluster
+  follows the plan is only tested.
+
+## What's checked as it runs
+
+The budget is checked again at every tick. Totals are checked against the input at each resume, and
+for each running task at the end. A failed check stops the program.
 
 ## What's only tested
 
-- The rules in NOTES.md for whole clusters, under random joins, crashes, lost disks, cuts and bad
-  networks. That includes that every task runs again, and the load becomes even, once faults stop.
-- The choice of copies to warm, the reuse of disks, and the count of moves from even.
-- The measurements, the command line and the output.
+- That every task runs again, and the load becomes even, once faults stop. Random clusters get joins,
+  crashes, lost disks, cuts and bad networks, and are checked from outside at every tick.
+- That tasks also recover with a budget of 0, or a lag too tight to meet, and that the load becomes
+  even for a spell on a network that keeps losing up to 30% of messages.
+- That a task which is really running counts as healthy, on a network that loses nothing and with no
+  worker just back from a cut, and that no message takes longer than `--delay`.
+- Which copy is warmed or takes over after a crash, and the reuse of disks.
+- The printed numbers. On random runs of up to 7 tasks, both columns of the summary, the progress
+  table and the lines for moves and resumes are compared with a second count (src/recount.tests).
+  That count shares the nodes with the command, and believes each copy about its role.
+- The command line and the layout of the output.

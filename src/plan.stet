@@ -66,7 +66,7 @@ pub spec fn Plan.is_gain(self, move: Move) -> Bool {
     and to_load < taking_level(@loads.values(), 0)
 }
 
-// The log would let the move happen: it's from the task's owner, in this epoch.
+// The move is from the task's owner, in the epoch that the log last reported.
 spec fn Plan.is_current(self, view: View, move: Move) -> Bool {
   view.tasks.get(move.task) is some(status)
     and status.epoch == move.epoch
