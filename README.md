@@ -52,7 +52,7 @@ src/cluster.stet joins them up, and src/observer.stet takes the measurements.
 ## What's proved
 
 The proofs cover every run, whatever the network loses, repeats or reorders. They don't say that a
-run never stops with a panic.
+run never stops with a panic, or that a worker gets anything done. Those are only tested.
 
 **Of the whole cluster**
 - After every tick, there are no more warm-up copies than the budget. A copy replays only under its
