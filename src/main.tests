@@ -33,6 +33,13 @@ test "a crash and a failover are told apart from a move" with scenarios {
   })
 }
 
+test "after one crash, each of the worker's tasks resumes once" with scenarios {
+  with_tool(() => {
+    output = run_command("crash:1@51 restart:1@51 --seed 4 --history 100 --ticks 80").stdout
+    for task in [1, 4, 7, 10] { expect output.count("task {task} resumes") == 1 }
+  })
+}
+
 test "a wrong command line exits with 2, and says why" with scenarios {
   (arguments, message) = each(
     ("--tasks 0", "--tasks must be 1 to 10000000 (see --help)"),

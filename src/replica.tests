@@ -82,3 +82,20 @@ test "after a crash the owner replays only what came after its checkpoint" {
   expect bench.owner.replay(100, now: 6) == 3
   expect bench.owner.role(6) == :running
 }
+
+test "a commit from before a crash doesn't leave the restarted owner running behind the log" {
+  var bench = Bench.new()
+  bench.log.add_inputs(7)
+  exchange(edit bench.owner, edit bench.log, 0)
+  slow_commit = bench.owner.request(rules, 1) else panic("it has input to commit")
+  bench.owner.crash()
+  bench.owner.obey(Order { bid_for: 0 })
+  exchange(edit bench.owner, edit bench.log, 2)
+  _ = bench.log.handle(slow_commit, rules, 4)
+  expect bench.owner.role(4) == :running
+  expect bench.owner.totals.position == bench.log.changes.end()
+
+  // The inputs of that commit are still processed, once.
+  exchange(edit bench.owner, edit bench.log, 5)
+  expect bench.owner.totals.position == 107 and bench.log.changes.end() == 107
+}
