@@ -48,12 +48,18 @@ fn Cluster.has_just_crashed(self, id: WorkerId) -> Bool {
   })
 }
 
+// Whether the task's owner was ready to process input in the last tick, even if it was cut off.
+fn Cluster.is_ready(self, task: TaskId) -> Bool {
+  @workers[@partitions[task].owner].replicas.get(task)?.role(max(@now - 1, 0)) == :running
+}
+
 fn Watcher.step(edit self) {
   rules = @cluster.scenario.policy
   tasks = @cluster.scenario.tasks
   positions = @cluster.positions()
   was_running =
     List.filled_by(tasks, task => @cluster.now == 0 or @cluster.running_copy(task) is not none)
+  was_ready = List.filled_by(tasks, task => @cluster.is_ready(task))
   step = @cluster.step()
   @handovers.extend(step.handovers)
   @replayed += step.warmed + step.restored
@@ -77,6 +83,13 @@ fn Watcher.step(edit self) {
 
   arrived = @cluster.scenario.history + @cluster.scenario.input_rate * @cluster.now
   expect @cluster.partitions.all(each => each.changes.end() <= arrived)
+
+  // A task that resumes, after a move or a crash, has replayed all that the log holds right now.
+  for task, each in @cluster.partitions {
+    if @cluster.is_ready(task) and not was_ready[task] {
+      expect @cluster.workers[each.owner].replicas[task].totals.position == each.changes.end()
+    }
+  }
 
   for task in 0..tasks {
     totals = @cluster.running_copy(task)?.totals else {
@@ -218,6 +231,27 @@ fn recover(scenario: Scenario) -> Watcher {
 test "the rules hold through any faults, and the cluster settles once they stop" (seed: Int) {
   set_time_limit(120s)
   recover(random_scenario(seed, calm_from: 300, ticks: 1500)).expect_settled()
+}
+
+type Delay = Int where 2 <= it <= 8
+type Gap = Int where 0 <= it <= 3
+
+test "the rules hold when workers restart before their last messages arrive" (
+  seed: Int,
+  delay: Delay,
+  gap: Gap,
+) {
+  set_time_limit(120s)
+  restarts = List.filled_by(12, n => "crash:{n % 2}@{n * 29} restart:{n % 2}@{n * 29 + gap}")
+  var scenario = Scenario { ..scenario_of("join@0 {restarts.join(" ")}"), history: 100, seed }
+  scenario.faults.duplicates = 30
+  scenario.policy.max_delay = delay
+  scenario.policy.max_lag = ample_lag(scenario.input_rate, delay)
+  scenario.policy.report_every = 1
+  scenario.policy.checkpoint_every = 1
+  var watcher = Watcher.new(scenario)
+  watcher.run(600)
+  watcher.expect_settled()
 }
 
 type Tight = Int where 0 <= it <= 12

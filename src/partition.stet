@@ -151,6 +151,9 @@ pub fn Partition.handle(edit self, request: Request, policy: Policy, now: Tick) 
     @changes.end() == (old @changes).end()
   }
 
+  // It stays as it is while its owner catches up, so the end that the owner was told is the end.
+  claim if @last_health is :rebuilding(_) { @changes.end() == (old @changes).end() }
+
   claim @changes.task == old @changes.task and @arrived == old @arrived
 
   // The reply names its request, and gives the true owner and end, as they are after that request.
