@@ -15,7 +15,7 @@
 
 ## Rules that must always hold
 1. A healthy task moves only to a copy within the allowed lag.
-2. A task resumes only after its new owner has replayed the rest of the change log.
+2. A task resumes, after a move or a crash, only when its owner has replayed the whole change log.
 3. There are never more warm-up copies than the budget, however late the orders arrive.
 4. Totals after any move or crash equal those from processing each input once.
 5. Only a task's one owner can add to its change log.
@@ -33,6 +33,8 @@
 - A task that is being rebuilt, with more than the allowed lag still to fetch, goes to any copy that
   is further on, such as the one on a restarted worker's disk.
 - A worker that restarts before the timeout keeps its tasks, and replays from its checkpoint.
+- A commit that was sent before a crash is dropped if the log has already heard from the restarted
+  worker, which then processes those inputs again.
 - A worker keeps the state of every task that it has held, until its disk is wiped.
 - A worker's replay rate goes first to tasks that are down, and then to warm-ups, nearest to the end
   first. Processing new input takes none of it.

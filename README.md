@@ -74,7 +74,7 @@ run never stops with a panic, or that a worker gets anything done. Those are onl
   reply to its open request, and forgets it in a crash.
 - A copy resumes only when the log's last reply named it the owner, and it has replayed all that the
   log then held. Its commit starts where it has really got to. The log grows only by its owner's
-  commit, and only by one that starts at its end.
+  commit, only by one that starts at its end, and never while it holds the owner to be rebuilding.
 - A worker replays no more in a tick than its rate.
 
 **Of the planning** (src/proofs/)
@@ -94,6 +94,7 @@ for each running task at the end. A failed check stops the program.
 
 - That every task runs again, and the load becomes even, once faults stop. Random clusters get joins,
   crashes, lost disks, cuts and bad networks, and are checked from outside at every tick.
+- That a task which resumes has replayed all that the log holds at that very tick.
 - That tasks also recover with a budget of 0, or a lag too tight to meet, and that the load becomes
   even for a spell on a network that keeps losing up to 30% of messages.
 - That a task which is really running counts as healthy, on a network that loses nothing and with no

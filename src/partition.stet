@@ -142,8 +142,10 @@ pub fn Partition.handle(edit self, request: Request, policy: Policy, now: Tick) 
     }
   }
 
-  // The log grows exactly when its owner commits, having replayed all that it already holds.
+  // The log grows exactly when its owner's newest request is a commit, made after replaying all
+  // that it already holds.
   claim if request.worker == old @owner
+      and request.sent_at >= old @heard_at
       and request.ask is :commit(changes)
       and changes.start == (old @changes).end() {
     @changes.end() == changes.end()
@@ -187,12 +189,13 @@ pub fn Partition.handle(edit self, request: Request, policy: Policy, now: Tick) 
 fn Partition.hear_owner(edit self, request: Request) {
   proved require request.is_within(@arrived)
 
-  if request.sent_at >= @heard_at {
-    @heard_at = request.sent_at
-    @last_health = match request.ask {
-      :commit(_) => :running
-      :fetch(start, count, _) => :rebuilding(start + count)
-    }
+  // An overtaken commit may be from before a crash, and the owner may since have been told the end.
+  if request.sent_at < @heard_at { return }
+
+  @heard_at = request.sent_at
+  @last_health = match request.ask {
+    :commit(_) => :running
+    :fetch(start, count, _) => :rebuilding(start + count)
   }
 
   // A commit that's sent again starts before the end, and so is only added once.

@@ -140,8 +140,8 @@ fn Recount.overhear(edit self, request: Request, now: Tick) {
     task = Task { ..task, owner: request.worker, epoch: task.epoch + 1, heard_at: 0 }
   }
 
-  if request.ask is :commit(changes) and changes.start == task.end { task.end = changes.end() }
   if request.sent_at >= task.heard_at {
+    if request.ask is :commit(changes) and changes.start == task.end { task.end = changes.end() }
     task.heard_at = request.sent_at
     task.reach = if request.ask is :fetch(start, count, _) { start + count } else { none }
   }
