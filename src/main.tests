@@ -40,6 +40,24 @@ test "after one crash, each of the worker's tasks resumes once" with scenarios {
   })
 }
 
+test "a warm-up that starts again after a crash is listed again" with scenarios {
+  with_tool(() => {
+    output = run_command("{small} --ticks 40 join@0 wipe:1@6 restart:1@20").stdout
+    expect output.count("task 0 warms on worker 1, 100 behind") == 2
+  })
+}
+
+// Worker 2 misses the order to stop, and so is still warming task 4 when worker 4 starts to.
+const overlap = "--tasks 20 --history 500 --input-rate 20 --replay-rate 43 --max-lag 80 --budget 10 --delay 1 --report-every 2 --checkpoint-every 1000 --loss 60 --duplicates 30 --seed 1112 crash:0@2 join@3 wipe:1@11 join@11 crash:3@11 restart:0@11"
+
+test "two warm-ups of one task aren't listed again at every tick" with scenarios {
+  with_tool(() => {
+    output = run_command("{overlap} --ticks 270").stdout
+    expect output.contains("265  task 4 warms on worker 4,")
+    expect not output.contains("266  task 4 warms on worker 4,")
+  })
+}
+
 test "a wrong command line exits with 2, and says why" with scenarios {
   (arguments, message) = each(
     ("--tasks 0", "--tasks must be 1 to 10000000 (see --help)"),
