@@ -1,6 +1,7 @@
 import ./events { Event, Script }
 import ./network { Faults }
 import ./policy { Policy }
+import ./samples { random_scenario }
 
 // With no new input, and every message taking one tick, the numbers can be worked out by hand.
 fn outcome_of(events: [Event], faults: Faults = Faults {}) -> Outcome {
@@ -43,4 +44,40 @@ test "an outage that never ends is counted up to the end" {
   expect outcome.even_since is none and outcome.totals_checked == 0
   expect outcome.samples.last()
     == Sample { at: 119, loads: [none], moves_needed: 2, warming: 0, down: 2, replayed: 0 }
+}
+
+data Snapshot { step: Step, warming: List<(TaskId, WorkerId)> }
+
+// Whether the copy's worker crashed at this tick, or was handed the task.
+fn Snapshot.ends_warm_up(self, task: TaskId, worker: WorkerId) -> Bool {
+  @step.events.any(event => event.change is :on(id, :crash | :wipe) and id == worker)
+    or @step.handovers.any(moved => moved.task == task and moved.to == worker)
+}
+
+// Looks back from the last of these ticks for an earlier part of the same warm-up.
+fn is_continued(recent: [Snapshot], task: TaskId, worker: WorkerId) -> Bool {
+  for at in reverse 1..recent.size {
+    if recent[at].ends_warm_up(task, worker) { return false }
+    if recent[at - 1].warming.has((task, worker)) { return true }
+  }
+
+  false
+}
+
+test "the story lists each warm-up once, as it begins" (seed: Int) {
+  set_time_limit(120s)
+  scenario = random_scenario(seed, calm_from: 300, ticks: 400)
+  var world = Cluster.new(scenario), past = List<Snapshot>(), begun = List<(Tick, Happening)>()
+  for now in 0..scenario.script.ticks {
+    step = world.step()
+    warming = world.warming_copies().filter(((task, id)) => world.partitions[task].owner != id)
+    past.push(Snapshot { step, warming })
+    for (task, id) in warming {
+      if is_continued(past.last_items(scenario.policy.timeout() + 1), task, id) { continue }
+      lag = world.partitions[task].changes.end() - world.workers[id].replicas[task].totals.position
+      begun.push((now, :warms(task, id, lag)))
+    }
+  }
+
+  expect run(scenario).story.filter(((_, happening)) => happening is :warms(_, _, _)) == begun
 }
