@@ -42,6 +42,8 @@
   stays taken for two report intervals and one delay after its last order.
 - A warm-up that can't get within the allowed lag keeps its slot, and its task stays where it is.
 - A task whose owner is stopped or cut off counts as one move from even, even if no worker is left.
+- A warm-up is listed as it begins. It's listed again if it goes on after its worker has crashed, or
+  after a pause longer than the timeout.
 - "Move at once" is the same run with no limit on lag or on the budget.
 - Events at the same tick happen in the order given. One that can't happen is refused before the run.
 - Inputs depend only on the task and the offset. `--seed` changes only the network.

@@ -102,5 +102,6 @@ for each running task at the end. A failed check stops the program.
 - Which copy is warmed or takes over after a crash, and the reuse of disks.
 - The printed numbers. On random runs of up to 7 tasks, both columns of the summary, the progress
   table and the lines for moves and resumes are compared with a second count (src/recount.tests).
-  That count shares the nodes with the command, and believes each copy about its role.
+  That count shares the nodes with the command, and believes each copy about its role. The lines for
+  warm-ups are compared with what the copies did.
 - The command line and the layout of the output.

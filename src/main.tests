@@ -47,14 +47,15 @@ test "a warm-up that starts again after a crash is listed again" with scenarios 
   })
 }
 
-// Worker 2 misses the order to stop, and so is still warming task 4 when worker 4 starts to.
+// Orders are lost, so that workers 2 and 4 both warm task 4 at ticks 265 and 266.
 const overlap = "--tasks 20 --history 500 --input-rate 20 --replay-rate 43 --max-lag 80 --budget 10 --delay 1 --report-every 2 --checkpoint-every 1000 --loss 60 --duplicates 30 --seed 1112 crash:0@2 join@3 wipe:1@11 join@11 crash:3@11 restart:0@11"
 
 test "two warm-ups of one task aren't listed again at every tick" with scenarios {
   with_tool(() => {
     output = run_command("{overlap} --ticks 270").stdout
-    expect output.contains("265  task 4 warms on worker 4,")
-    expect not output.contains("266  task 4 warms on worker 4,")
+    expect output.contains("253  task 4 warms on worker 4,")
+    expect output.contains("261  task 4 warms on worker 2,")
+    for tick in 262..270 { expect not output.contains("{tick}  task 4 warms") }
   })
 }
 

@@ -44,25 +44,29 @@ pub data Outcome {
 // What the observer keeps for one task.
 type Watch {
   outage: Size = 0,
-  warming_on: WorkerId? = none,
   counted: Size = 0,  // `sums` adds up this many inputs, straight from the source.
   sums: [Int; key_count] = [0; key_count],
 }
 
-type Observer { outcome: Outcome = Outcome {}, watches: List<Watch>, worker_count: Size }
+type Observer {
+  outcome: Outcome = Outcome {},
+  watches: List<Watch>,
+  // For each worker, when it last warmed each task. A crash or a move ends a warm-up.
+  warmed_at: List<Map<TaskId, Tick>>,
+}
 
 pub fn run(scenario: Scenario) -> Outcome {
   var world = Cluster.new(scenario)
   var observer = Observer {
     watches: List.filled(scenario.tasks, Watch {}),
-    worker_count: scenario.script.workers,
+    warmed_at: List.filled(scenario.script.workers, Map<TaskId, Tick>()),
   }
 
   for _ in 0..scenario.script.ticks {
     step = world.step()
     observer.note_step(step)
     warming = observer.watch_warming(world, step.at)
-    down = observer.watch_tasks(world, step)
+    down = observer.watch_tasks(world, step.at)
     observer.watch_load(world, step.at, warming, down)
   }
 
@@ -83,14 +87,21 @@ fn Observer.note_step(edit self, step: Step) {
   for event in step.events {
     match event.change {
       :join => {
-        @tell(step.at, :joins(@worker_count))
-        @worker_count += 1
+        @tell(step.at, :joins(@warmed_at.size))
+        @warmed_at.push(Map())
       }
-      :on(worker, action) => @tell(step.at, :suffers(worker, action))
+      :on(worker, action) => {
+        @tell(step.at, :suffers(worker, action))
+        if action is :crash | :wipe { @warmed_at[worker].clear() }
+      }
     }
   }
 
-  for handover in step.handovers { @tell(step.at, :moves(handover)) }
+  for handover in step.handovers {
+    @tell(step.at, :moves(handover))
+    _ = @warmed_at[handover.to].swap_remove(handover.task)
+  }
+
   @outcome.handovers.extend(step.handovers)
   @outcome.warmed += step.warmed
   @outcome.restored += step.restored
@@ -102,10 +113,13 @@ fn Observer.watch_warming(edit self, world: Cluster, at: Tick) -> Size {
   if copies.size > world.scenario.policy.budget { panic("warm-up copies exceed their budget") }
   @outcome.most_warming = max(@outcome.most_warming, copies.size)
 
-  // A warm-up that only paused, or that has won and not yet heard so, isn't news.
+  // A warm-up that only paused briefly, or that has won and not yet heard so, isn't news.
   for (task, worker) in copies {
-    if @watches[task].warming_on == worker or world.partitions[task].owner == worker { continue }
-    @watches[task].warming_on = worker
+    if world.partitions[task].owner == worker { continue }
+    last = @warmed_at[worker].get(task)
+    @warmed_at[worker][task] = at
+    if last is some(tick) and at - tick <= world.scenario.policy.timeout() { continue }
+
     position = world.workers[worker].replicas[task].totals.position
     @tell(at, :warms(task, worker, world.partitions[task].changes.end() - position))
   }
@@ -114,19 +128,17 @@ fn Observer.watch_warming(edit self, world: Cluster, at: Tick) -> Size {
 }
 
 // Returns how many tasks are down.
-fn Observer.watch_tasks(edit self, world: Cluster, step: Step) -> Size {
-  for handover in step.handovers { @watches[handover.task].warming_on = none }
-
+fn Observer.watch_tasks(edit self, world: Cluster, at: Tick) -> Size {
   var down = 0
   for task in 0..@watches.size {
     outage = @watches[task].outage
 
     // An owner that can't get through to the log does no work, though it's ready to.
-    health = world.partitions[task].status(world.scenario.policy, step.at).health
+    health = world.partitions[task].status(world.scenario.policy, at).health
     if health is not :silent and world.running_copy(task) is some(held) {
       if outage == 0 { continue }
       @check_totals(held.totals)
-      @tell(step.at, :resumes(task, held.worker, outage))
+      @tell(at, :resumes(task, held.worker, outage))
       @watches[task].outage = 0
     } else {
       down += 1
