@@ -6,3 +6,19 @@ set -eu
 timeout 30 "$PROGRAM" --tasks 100000 --history 10 --input-rate 0 --ticks 20 -q > out ||
   { echo "failed: 100,000 tasks took over 30 seconds"; exit 1; }
 grep '^moves of healthy tasks .* 25,000$' out
+
+# Whatever happens to the workers, a run takes at most a few times as long as one where nothing does.
+size="--tasks 50000 --history 10 --input-rate 0 --ticks 70 -q"
+start=$(date +%s)
+"$PROGRAM" $size cut:0@69 > out
+limit=$((4 * ($(date +%s) - start + 1)))
+
+for events in \
+  "join@0 join@0 join@0" \
+  "crash:1@0 restart:1@45" \
+  "wipe:1@0 restart:1@45" \
+  "cut:1@0 heal:1@45 --loss 10"
+do
+  timeout "$limit" "$PROGRAM" $size --budget 50000 $events > out ||
+    { echo "failed: $events took over $limit seconds"; exit 1; }
+done
