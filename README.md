@@ -32,7 +32,8 @@ The first run prints what happened and a table of progress, and then a summary t
 
 The same options always give the same run. The exit code is 2 for a wrong command line, and 3 if the
 output can't be written. The change logs stay in memory, at about 25 bytes a record. A run with 300
-workers, 5,000 tasks and 15 million records takes about 10 seconds.
+workers, 5,000 tasks and 15 million records takes about 10 seconds, and 20 ticks of 100,000 small
+tasks take about one.
 
 ## How it works
 

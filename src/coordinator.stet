@@ -91,7 +91,8 @@ fn Coordinator.plan_moves(
     }
   }
 
-  while @budget.has_room() and plan.cheapest_move(view) is some(move) {
+  var candidates = plan.candidates(view)
+  while @budget.has_room() and plan.cheapest_move(view, edit candidates) is some(move) {
     permits[move.task] = @permit(move, policy) else panic("the budget has room")
     plan.add(move)
   }

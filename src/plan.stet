@@ -160,8 +160,53 @@ fn Plan.can_receive(self, balance: Balance, worker: WorkerId) -> Bool {
   @loads.get(worker) is some(load) and balance.can_take(load)
 }
 
+// The tasks that a plan may yet move, sorted once for a whole round, with the cheapest last. As the
+// plan grows, no worker becomes a giver or a taker, so the lists only have to shrink.
+pub type Candidates {
+  from_nothing: List<TaskId>,
+  from_copy: Map<WorkerId, List<TaskId>>,  // for each taker, the tasks that it has a copy of
+}
+
+// The candidates miss no task that it would be useful to move.
+pub spec fn Plan.is_covered_by(self, view: View, candidates: Candidates) -> Bool {
+  every task in 0..view.tasks.size {
+    if @is_spare(view, task) { candidates.from_nothing.has(task) }
+  }
+}
+
+// The task is with its owner, which can give one up.
+spec fn Plan.is_spare(self, view: View, task: TaskId) -> Bool {
+  not @moves.has(task)
+    and view.tasks.get(task) is some(status)
+    and @runners.get(task) == status.owner
+    and @loads.get(status.owner) is some(load)
+    and load > giving_level(@loads.values(), 0)
+}
+
+pub fn Plan.candidates(self, view: View) -> Candidates {
+  claim @is_covered_by(view, result)
+
+  balance = Balance.of(@loads.values())
+  all_tasks: List<TaskId> = List.filled_by(view.tasks.size, task => task)
+  spare = all_tasks.filter(task => @can_leave(view, balance, task))
+  from_nothing = spare.sorted_by(task => (-view.tasks[task].end, -task))
+
+  from_copy = Map.of(@takers(balance), worker => {
+    held = view.positions[worker].keys().filter(task => @can_leave(view, balance, task))
+    (worker, held.sorted_by(task => (-view.lag(task, worker), -task)))
+  })
+
+  Candidates { from_nothing, from_copy }
+}
+
+fn Plan.takers(self, balance: Balance) -> List<WorkerId> {
+  @loads.keys().filter(worker => @can_receive(balance, worker))
+}
+
 // The useful move with the least to replay. So state that's left on a disk is used first.
-pub fn Plan.cheapest_move(self, view: View) -> Move? {
+pub fn Plan.cheapest_move(self, view: View, edit candidates: Candidates) -> Move? {
+  proved require @is_covered_by(view, candidates)
+  claim @is_covered_by(view, candidates)
   claim if result is some(move) { @is_current(view, move) and @is_gain(move) }
 
   // It finds a move whenever there's a useful one.
@@ -170,37 +215,35 @@ pub fn Plan.cheapest_move(self, view: View) -> Move? {
   }
 
   balance = Balance.of(@loads.values())
-  takers = @loads.keys().filter(worker => @can_receive(balance, worker))
+  takers = @takers(balance)
   prove every worker, load in @loads {
     if load < taking_level(@loads.values(), 0) { takers.has(worker) }
   }
 
-  emptiest = try takers.min_by(worker => (@loads[worker], worker))
-
   // Any taker is as good as another for a task that it has no copy of.
-  var options = List.filled_by(view.tasks.size, task => (task, emptiest))
+  emptiest = try takers.min_by(worker => (@loads[worker], worker))
+  shortest = try @next_to_leave(view, balance, edit candidates.from_nothing)
+  var options: List<(TaskId, WorkerId)> = [(shortest, emptiest)]
   for worker in takers {
-    invariant every option in options { takers.has(option.1) }
-    invariant options.size >= view.tasks.size
-      and every task in 0..view.tasks.size { options[task].0 == task }
+    invariant options.size > 0
+    invariant every option in options { @is_spare(view, option.0) and takers.has(option.1) }
 
-    for task, _ in view.positions[worker] {
-      invariant every option in options { takers.has(option.1) }
-      invariant options.size >= view.tasks.size
-        and every each in 0..view.tasks.size { options[each].0 == each }
-
-      options.push((task, worker))
-    }
-  }
-
-  prove every task in 0..view.tasks.size { options.has((task, options[task].1)) }
-  options.retain(((task, _)) => @can_leave(view, balance, task))
-  prove every task in 0..view.tasks.size {
-    if @can_leave(view, balance, task) { options.size > 0 }
+    task = @next_to_leave(view, balance, edit candidates.from_copy[worker]) else continue
+    options.push((task, worker))
   }
 
   (task, to) = try options.min_by(((task, to)) => (view.lag(task, to), @loads[to], task, to))
   Move { task, epoch: view.tasks[task].epoch, to }
+}
+
+// Returns the last of these tasks that can leave its owner, and drops those after it.
+fn Plan.next_to_leave(self, view: View, balance: Balance, edit tasks: List<TaskId>) -> TaskId? {
+  while tasks.last() is some(task) {
+    if @can_leave(view, balance, task) { return task }
+    tasks.pop()
+  }
+
+  none
 }
 
 pub fn Plan.add(edit self, move: Move) {
@@ -208,6 +251,11 @@ pub fn Plan.add(edit self, move: Move) {
 
   // Each move in a plan brings the load one move closer to even.
   claim @moves_needed() == (old self).moves_needed() - 1
+
+  // It makes no task spare that wasn't, so a candidate that was dropped isn't needed again.
+  claim every view: View, task: TaskId {
+    if @is_spare(view, task) { (old self).is_spare(view, task) }
+  }
 
   spec before = @loads.values()
   spec from = @loads.keys().find(@runners[move.task]) else 0

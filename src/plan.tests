@@ -1,3 +1,5 @@
+import random
+
 // Each task has 1,000 records, and none of the workers has reported a copy.
 fn view_of(owners: [WorkerId], alive: [WorkerId]) -> View {
   View {
@@ -8,13 +10,29 @@ fn view_of(owners: [WorkerId], alive: [WorkerId]) -> View {
   }
 }
 
+// A slow model, which tries every task on every worker.
+fn Plan.cheapest_of_all(self, view: View) -> Move? {
+  var useful = List<Move>()
+  for task, status in view.tasks {
+    for to, _ in view.positions {
+      move = Move { task, epoch: status.epoch, to }
+      if @is_useful(view, move) { useful.push(move) }
+    }
+  }
+
+  useful.min_by(move => (view.lag(move.task, move.to), @loads[move.to], move.task, move.to))
+}
+
 fn all_moves(view: View) -> List<(TaskId, WorkerId)> {
   var plan = Plan.new(view, max_lag: 50)
-  while plan.cheapest_move(view) is some(move) {
+  var candidates = plan.candidates(view)
+  while plan.cheapest_move(view, edit candidates) is some(move) {
     expect plan.is_useful(view, move)
+    expect move == plan.cheapest_of_all(view)
     plan.add(move)
   }
 
+  expect plan.cheapest_of_all(view) is none
   plan.moves.values().map(move => (move.task, move.to))
 }
 
@@ -27,6 +45,24 @@ test "tasks go back to the disk that has them before any is warmed from nothing"
   var view = view_of([0, 0, 0, 0, 0, 0], alive: [0, 1, 2])
   view.positions[2] = Map.of_pairs([(0, 700), (4, 900)])
   expect all_moves(view) == [(4, 2), (0, 2), (1, 1), (2, 1)]
+}
+
+test "each move is the cheapest, even with ties and dead workers" (seed: Int) {
+  var rng = random.new(seed)
+  workers = rng.between(1, 6)
+  ids: List<WorkerId> = List.filled_by(workers, id => id)
+  owners: List<WorkerId> =
+    List.filled_by(rng.between(1, 24), _ => min(rng.below(workers), rng.below(workers)))
+  var view = view_of(owners, alive: ids.filter(_ => rng.chance(0.9)))
+  for task, edit status in view.tasks {
+    status.end = rng.below(4)
+    if rng.chance(0.1) { status.health = :silent }
+    for _, edit held in view.positions {
+      if rng.chance(0.3) { held[task] = rng.below(5) }
+    }
+  }
+
+  _ = all_moves(view)
 }
 
 test "a move is dropped once it has happened, or its worker has gone, or it wouldn't help" {

@@ -44,6 +44,11 @@ pub proof fn gain_of_a_move(before: [Size], after: [Size], stranded: Size, from:
     == (before[from] > giving_level(before, stranded)
       and before[to] < taking_level(before, stranded))
 
+  // Such a move makes no new giver.
+  claim if gain == 1 {
+    giving_level(after, stranded) >= max(giving_level(before, stranded), after[to])
+  }
+
   low = low_share(before, stranded)
   high = high_share(before, stranded)
   between = before.with_item_at(from, after[from])
