@@ -285,6 +285,8 @@ pub fn Cluster.warming_copies(self) -> List<(TaskId, WorkerId)> {
   for id, each in @workers {
     for task, held in each.replicas {
       invariant every one in found { one.1 < id or (one.1 == id and not _rest.has(one.0)) }
+
+      // Each holds a permit, which is what limits their number below.
       invariant every one in found { @coordinator.budget.allows(one.0, one.1, @now - 1) }
 
       if held.role(@now - 1) is :warming { found.push((task, id)) }

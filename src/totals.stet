@@ -55,7 +55,6 @@ pub fn Totals.process(self, end: Size) -> Changes {
 
   var by_key = @by_key, records = List<Change>()
   for offset in @position..end {
-    invariant records.size == offset - @position
     invariant every key in 0..key_count { by_key[key] == total_after(@task, key, offset) }
 
     input = input_at(@task, offset)

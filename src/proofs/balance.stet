@@ -28,6 +28,7 @@ pub proof fn none_are_needed_just_when_even(loads: [Size], stranded: Size) {
   claim distance(loads, stranded) >= 0
   claim (distance(loads, stranded) == 0) == (stranded == 0 and is_even(loads))
 
+  // An even load has only these two levels.
   if loads.size > 0 {
     over_and_under(loads, low_share(loads, stranded))
     over_and_under(loads, low_share(loads, stranded) + 1)

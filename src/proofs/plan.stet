@@ -8,7 +8,6 @@ pub proof fn uneven_load_has_a_move(plan: Plan, view: View) {
 
   loads = plan.loads.values()
   some_move_gains(loads, 0)
-  givers_do_not_take(loads, 0)
 
   // Some task of any giver can go to any taker.
   giver = plan.loads.entry_list().first_where(each => each.value > giving_level(loads, 0))
