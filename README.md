@@ -76,7 +76,8 @@ run never stops with a panic, or that a worker gets anything done. Those are onl
 - A copy resumes only when the log's last reply named it the owner, and it has replayed all that the
   log then held. Its commit starts where it has really got to. The log grows only by its owner's
   commit, only by one that starts at its end, and never while it holds the owner to be rebuilding.
-- A worker replays no more in a tick than its rate.
+- The replay that a worker counts for a tick is within its rate. That it counts all of it is only
+  tested.
 
 **Of the planning** (src/proofs/)
 - For any loads, the count of moves from even is the fewest that would do. It's 0 just when the load
@@ -105,4 +106,5 @@ for each running task at the end. A failed check stops the program.
   table and the lines for moves and resumes are compared with a second count (src/recount.tests).
   That count shares the nodes with the command, and believes each copy about its role. The lines for
   warm-ups are compared with what the copies did.
+- That a run of 50,000 tasks takes at most a few times as long when workers join or fail.
 - The command line and the layout of the output.
