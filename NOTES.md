@@ -1,6 +1,27 @@
 # Notes
 
 ## Open questions about the spec
+- **Should the last working worker be able to leave while tasks are down?** Here it does, as soon as
+  it owns nothing, since a task isn't its own until it has won it. The tasks then stay down until a
+  restart, an undrain or a join (`--workers 1 join@0 crash:0@5 drain:1@6`). Making it wait would
+  save them, but a drain could then be held up by another worker's crash.
+
+## Rules that must always hold
+1. A healthy task moves only to a copy within the allowed lag.
+2. A task resumes, after a move or a crash, only when its owner has replayed the whole change log.
+3. There are never more warm-up copies than the budget, however late the orders arrive.
+4. Totals after any move or crash equal those from processing each input once.
+5. Only a task's one owner can add to its change log.
+6. Once the faults stop, every task runs again, the load becomes even and every drain finishes, if a
+   staying worker is working, there is a budget and a copy can get within the allowed lag. Without
+   those, every task still runs again, if any worker is working.
+7. A change log holds only inputs that have arrived.
+8. A worker that has left owns no task, however late or often its messages arrive.
+9. A healthy task never moves to a draining worker, and a drain never stretches the allowed lag or
+   the budget.
+
+## Other rules
+### Settled by the owner
 - **What is a healthy task?** A crashed owner can't be told from one whose messages are all lost.
   Here a task is healthy if the change log has heard from its owner within the timeout, and the
   owner was processing input then. An owner that is alive but unheard for that long can lose its
@@ -18,20 +39,32 @@
   would save those, but could pile the rebuilds on one worker.
 - **Does recovery from a crash spend the budget?** No. A warm-up copy is one that replays a task
   which its worker doesn't believe it owns. A task that is down never waits for the budget.
-- **What is even load?** Every task weighs the same, and the numbers of tasks on any two working
-  workers differ by at most one.
+- **What is even load?** Every task weighs the same, and the numbers of tasks on any two working,
+  staying workers differ by at most one. Each task on a draining worker is one move from even.
 
-## Rules that must always hold
-1. A healthy task moves only to a copy within the allowed lag.
-2. A task resumes, after a move or a crash, only when its owner has replayed the whole change log.
-3. There are never more warm-up copies than the budget, however late the orders arrive.
-4. Totals after any move or crash equal those from processing each input once.
-5. Only a task's one owner can add to its change log.
-6. Once the faults stop, every task runs again and the load becomes even, if there is a budget and
-   a copy can get within the allowed lag. Without those, every task still runs again.
-7. A change log holds only inputs that have arrived.
+### Draining
+- A worker is draining from its drain until it leaves or is undrained. One that isn't drained is
+  staying. The coordinator and the log server know which at once, whatever the network does.
+- A second drain without an undrain between, or an undrain without a drain, is refused. Other events
+  are allowed or refused as if there were no drain, and a drain outlasts them.
+- A draining worker goes on running its tasks, which move by the usual warm-ups. Each planned move
+  brings the load one closer to even. If a task can't move, it stays, and the drain waits.
+- A free slot goes to a move off a draining worker before any other. A warm-up under way keeps its
+  slot while it still helps.
+- A task that is down may go to a draining worker, which must then hand it on. When the records to
+  replay are equal, a staying worker wins.
+- At the end of the first tick in which a draining worker owns no task, it saves all its copies and
+  stops, even if it's already stopped or cut off. The coordinator and the log server know at once.
+- Leaving sets off no extra moves. Until the log's reports show that a leaver's tasks have moved, the
+  coordinator counts them as a draining worker's, with their moves still under way.
+- Undrain calls off an unfinished drain, which then counts as neither finished nor still draining. A
+  worker that has left starts again from its disk, unless it's crashed and so needs a restart too.
+- The story lists leavers by number, straight after that tick's moves. The progress table shows a
+  working, draining worker's load as `(4)`, and one that has left as `-`.
+- A run with a drain event has three more rows in its summary. A stopped or cut-off worker that
+  hasn't left counts as still draining.
 
-## Other rules
+### The rest
 - All nodes share one clock. The coordinator and the log server never crash, and change logs are
   never compacted.
 - The timeout is four times the longer of the report interval and a round trip (twice `--delay`).
@@ -53,8 +86,8 @@
   stays taken for two report intervals and one delay after its last order.
 - A warm-up that can't get within the allowed lag keeps its slot, and its task stays where it is.
 - A task whose owner is stopped or cut off counts as one move from even, even if no worker is left.
-- A warm-up is listed as it begins. It's listed again if it goes on after its worker has crashed, or
-  after a pause longer than the timeout.
+- A warm-up is listed as it begins. It's listed again if it goes on after its worker has crashed or
+  left, or after a pause longer than the timeout.
 - "Move at once" is the same run with no limit on lag or on the budget.
 - Events at the same tick happen in the order given. One that can't happen is refused before the run.
 - Inputs depend only on the task and the offset. `--seed` changes only the network.
