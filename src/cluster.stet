@@ -233,7 +233,7 @@ fn Cluster.serve(edit self, request: Request, edit step: Step) {
   }
 
   before = @partitions[request.task].status(@scenario.policy, @now)
-  reply = @partitions[request.task].handle(request, @scenario.policy, @now)
+  reply = @partitions[request.task].handle(request, :staying, @scenario.policy, @now)
   if reply.status.owner != before.owner {
     :fetch(_, _, some(bid)) = request.ask else panic("only a bid moves a task")
     step.handovers.push(Handover {

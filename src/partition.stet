@@ -3,7 +3,7 @@
 // The coordinator only proposes moves, from reports that are already old. A move happens here,
 // where the real lag is known, and in the same step the old owner loses the right to commit.
 import ./inputs { TaskId }
-import ./policy { Policy, Tick, WorkerId }
+import ./policy { Policy, Standing, Tick, WorkerId }
 import ./totals { Changes, Totals }
 
 // Counts a task's changes of owner. A bid names the epoch that it means to end, so it can win only
@@ -83,18 +83,25 @@ fn Partition.health(self, policy: Policy, now: Tick) -> Health {
   if now - @heard_at > policy.timeout() { :silent } else { @last_health }
 }
 
-fn Partition.accepts(self, bid: Bid, policy: Policy, now: Tick) -> Bool {
-  if bid.epoch != @epoch { return false }
-  if @changes.end() - bid.position <= policy.max_lag { return true }
+fn Partition.accepts(self, bid: Bid, bidder: Standing, policy: Policy, now: Tick) -> Bool {
+  if bid.epoch != @epoch or bidder is :left { return false }
 
+  is_close = @changes.end() - bid.position <= policy.max_lag
   match @health(policy, now) {
-    :running => false
-    :rebuilding(reach) => bid.position > reach
+    :running => is_close and bidder is :staying
+    :rebuilding(reach) => is_close or bid.position > reach
     :silent => true
   }
 }
 
-pub fn Partition.handle(edit self, request: Request, policy: Policy, now: Tick) -> Reply {
+// `sender` is how the request's worker stands now, which may have changed since it was sent.
+pub fn Partition.handle(
+  edit self,
+  request: Request,
+  sender: Standing,
+  policy: Policy,
+  now: Tick,
+) -> Reply {
   require request.task == @changes.task
   proved require request.is_within(@arrived)
 
@@ -104,6 +111,12 @@ pub fn Partition.handle(edit self, request: Request, policy: Policy, now: Tick) 
     request.ask is :fetch(_, _, some(bid))
       and (@changes.end() - bid.position <= policy.max_lag
         or (old @last_health is :rebuilding(reach) and bid.position > reach))
+  }
+
+  // No task moves to a worker that has left, and no healthy one to a worker that is draining.
+  claim if sender is :left { @owner == old @owner }
+  claim if sender is :draining and (old self).status(policy, now).health is :running {
+    @owner == old @owner
   }
 
   // Any task moves only to the sender of a bid for the current epoch, which that ends.
@@ -134,9 +147,12 @@ pub fn Partition.handle(edit self, request: Request, policy: Policy, now: Tick) 
     }
   }
 
-  // A bid for the current epoch always wins if it's within the allowed lag, or the owner has gone
-  // silent.
-  claim if request.ask is :fetch(_, _, some(bid)) and bid.epoch == old @epoch {
+  // Otherwise, a bid for the current epoch always wins if it's within the allowed lag, or the owner
+  // has gone silent.
+  claim if request.ask is :fetch(_, _, some(bid))
+      and bid.epoch == old @epoch
+      and (sender is :staying
+        or (sender is :draining and (old self).status(policy, now).health is not :running)) {
     if @changes.end() - bid.position <= policy.max_lag or now - old @heard_at > policy.timeout() {
       @owner == request.worker
     }
@@ -170,7 +186,7 @@ pub fn Partition.handle(edit self, request: Request, policy: Policy, now: Tick) 
 
   if request.ask is :fetch(_, _, some(bid))
       and request.worker != @owner
-      and @accepts(bid, policy, now) {
+      and @accepts(bid, sender, policy, now) {
     @owner = request.worker
     @epoch += 1
     @heard_at = request.sent_at

@@ -4,7 +4,7 @@ const rules = Policy { max_lag: 10 }
 fn sample() -> Partition { Partition.new(0, 0, 100) }
 
 fn Partition.ask(edit self, worker: WorkerId, take ask: Ask, now: Tick) -> Reply {
-  @handle(Request { task: 0, worker, sent_at: now, ask }, rules, now)
+  @handle(Request { task: 0, worker, sent_at: now, ask }, :staying, rules, now)
 }
 
 // Returns the owner after the bid.
@@ -50,6 +50,7 @@ test "a late request from the owner doesn't hide a newer one" {
   expect partition.commit(0, 100, 100, now: 10) == 100
   _ = partition.handle(
     Request { task: 0, worker: 0, sent_at: 8, ask: :fetch(0, 0, none) },
+    :staying,
     rules,
     11,
   )
@@ -84,4 +85,34 @@ test "a new owner is timed from its bid, however long the old one had been silen
   expect partition.bid(1, epoch: 0, position: 40, now: 500) == 1
   expect partition.bid(2, epoch: 1, position: 40, now: 524) == 1
   expect partition.bid(2, epoch: 1, position: 40, now: 525) == 2
+}
+
+// Whether worker 1 wins a task of this health, with a bid from this position.
+fn wins(bidder: Standing, health: Health, position: Size) -> Bool {
+  var partition = sample()
+  if health is :rebuilding(reach) { _ = partition.ask(0, :fetch(0, reach, none), 1) }
+  now = if health is :silent { 99 } else { 2 }
+  ask: Ask = :fetch(position, 0, Bid { epoch: 0, position })
+  partition.handle(
+    Request { task: 0, worker: 1, sent_at: now, ask },
+    bidder,
+    rules,
+    now,
+  ).status.owner == 1
+}
+
+test "a draining worker can't win a healthy task, even with no lag" {
+  expect wins(:staying, :running, 100)
+  expect not wins(:draining, :running, 100)
+}
+
+test "a draining worker can win a task that is down, just as a staying one can" {
+  bidder: Standing = each(:staying, :draining)
+  expect wins(bidder, :silent, 0)
+  expect wins(bidder, :rebuilding(50), 51) and not wins(bidder, :rebuilding(50), 50)
+  expect wins(bidder, :rebuilding(100), 90) and not wins(bidder, :rebuilding(100), 89)
+}
+
+test "a worker that has left wins nothing" {
+  expect not wins(:left, each(:running, :rebuilding(50), :silent), 100)
 }

@@ -3,6 +3,9 @@
 pub type Tick = Size
 pub type WorkerId = Size
 
+// Where a worker is in a drain. The coordinator and the log server know this without any message.
+pub type Standing = staying | draining | left
+
 // These are bounded so that a rate times a number of ticks always fits in a Size.
 pub type Count = Int where 0 <= it <= 10_000_000
 pub type Positive = Int where 1 <= it <= 10_000_000

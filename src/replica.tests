@@ -15,7 +15,7 @@ fn Bench.new() -> Bench {
 
 fn exchange(edit replica: Replica, edit log: Partition, now: Tick) {
   if replica.request(rules, now) is some(request) {
-    replica.receive(log.handle(request, rules, now))
+    replica.receive(log.handle(request, :staying, rules, now))
   }
 }
 
@@ -58,7 +58,7 @@ test "a commit whose reply is lost is sent again, and counts once" {
   bench.log.add_inputs(7)
   exchange(edit bench.owner, edit bench.log, 0)
   request = bench.owner.request(rules, 1) else panic("it has input to commit")
-  _ = bench.log.handle(request, rules, 2)
+  _ = bench.log.handle(request, :staying, rules, 2)
   expect bench.owner.request(rules, 6) is none
   expect bench.owner.totals.position == 100
 
@@ -91,7 +91,7 @@ test "a commit from before a crash doesn't leave the restarted owner running beh
   bench.owner.crash()
   bench.owner.obey(Order { bid_for: 0 })
   exchange(edit bench.owner, edit bench.log, 2)
-  _ = bench.log.handle(slow_commit, rules, 4)
+  _ = bench.log.handle(slow_commit, :staying, rules, 4)
   expect bench.owner.role(4) == :running
   expect bench.owner.totals.position == bench.log.changes.end()
 

@@ -24,7 +24,7 @@ fn Bench.new() -> Bench {
 fn Bench.step(edit self) -> Work {
   work = @worker.step(rules, @now)
   for request in work.requests {
-    @worker.receive(@logs[request.task].handle(request, rules, @now))
+    @worker.receive(@logs[request.task].handle(request, :staying, rules, @now))
   }
 
   @now += 1
