@@ -3,15 +3,25 @@
 part proofs/plan
 
 import ./balance {
-  Balance, distance, gain_of_a_move, givers_do_not_take, giving_level, is_moved, some_move_gains,
-  taking_level,
+  Balance, distance, gain_of_a_move, gain_of_a_placement, is_placed, givers_do_not_take,
+  giving_level, is_moved, some_move_gains, taking_level,
 }
 import ./inputs { TaskId }
 import ./partition { Epoch, Status }
-import ./policy { WorkerId }
+import ./policy { Standing, WorkerId }
 
-// What the newest reports say. Only workers that seem to be alive are listed.
-pub data View { tasks: List<Status>, positions: Map<WorkerId, Map<TaskId, Size>> }
+// What the newest reports say, and who is drained right now.
+pub data View {
+  tasks: List<Status>,
+  positions: Map<WorkerId, Map<TaskId, Size>>,  // only of the workers that seem to be alive
+  drained: Map<WorkerId, Standing> = Map(),
+}
+
+pub fn View.standing(self, worker: WorkerId) -> Standing { @drained.get(worker) else :staying }
+
+fn View.is_drained(self, worker: WorkerId) -> Bool { @standing(worker) is not :staying }
+
+fn View.is_on_drained(self, task: TaskId) -> Bool { @is_drained(@tasks[task].owner) }
 
 // How many records this worker would have to replay to run the task.
 pub fn View.lag(self, task: TaskId, worker: WorkerId) -> Size {
@@ -29,7 +39,7 @@ fn View.better_copy(self, task: TaskId, max_lag: Size) -> WorkerId? {
   // A task that has just moved within the allowed lag mustn't go straight back to its old owner.
   if status.end - reach <= max_lag { return none }
 
-  best = try @positions.keys().min_by(worker => (@lag(task, worker), worker))
+  best = try @positions.keys().min_by(worker => (@lag(task, worker), @is_drained(worker), worker))
   if @lag(task, best) < status.end - reach { best } else { none }
 }
 
@@ -39,11 +49,22 @@ pub data Move { task: TaskId, epoch: Epoch, to: WorkerId }
 pub type Plan {
   pub readonly runners: Map<TaskId, WorkerId> = Map(),
   pub readonly moves: Map<TaskId, Move> = Map(),
-  loads: Map<WorkerId, Size>,  // These are as they will be when the whole plan is carried out.
+  // The loads of staying and of drained workers, as they will be when the whole plan is carried
+  // out.
+  loads: Map<WorkerId, Size>,
+  drained_loads: Map<WorkerId, Size>,
 }
   claim every task, move in @moves { move.task == task and @runners.has(task) }
   // A load is the number of tasks that the worker will have.
   claim every worker, load in @loads { load == tasks_bound_for(worker, @runners, @moves) }
+  claim every worker, load in @drained_loads {
+    not @loads.has(worker) and load == tasks_bound_for(worker, @runners, @moves)
+  }
+
+// Each task on a drained worker is one move from even.
+fn Plan.stranded(self) -> Size { @drained_loads.values().sum() }
+
+fn Plan.balance(self) -> Balance { Balance.of(@loads.values(), @stranded()) }
 
 spec fn tasks_bound_for(
   worker: WorkerId,
@@ -54,16 +75,20 @@ spec fn tasks_bound_for(
 }
 
 // The fewest moves that would still be needed once the plan is carried out.
-pub spec fn Plan.moves_needed(self) -> Int { distance(@loads.values(), 0) }
+pub spec fn Plan.moves_needed(self) -> Int { distance(@loads.values(), @stranded()) }
 
 // The move is of a task that isn't moving yet, from a worker that can give to one that can take.
 pub spec fn Plan.is_gain(self, move: Move) -> Bool {
   not @moves.has(move.task)
     and @runners.get(move.task) is some(from)
-    and @loads.get(from) is some(from_load)
+    and @is_giver(from)
     and @loads.get(move.to) is some(to_load)
-    and from_load > giving_level(@loads.values(), 0)
-    and to_load < taking_level(@loads.values(), 0)
+    and to_load < taking_level(@loads.values(), @stranded())
+}
+
+spec fn Plan.is_giver(self, worker: WorkerId) -> Bool {
+  @drained_loads.has(worker)
+    or (@loads.get(worker) is some(load) and load > giving_level(@loads.values(), @stranded()))
 }
 
 // The move is from the task's owner, in the epoch that the log last reported.
@@ -71,6 +96,15 @@ spec fn Plan.is_current(self, view: View, move: Move) -> Bool {
   view.tasks.get(move.task) is some(status)
     and status.epoch == move.epoch
     and @runners.get(move.task) == status.owner
+}
+
+// It has a load for each worker in the view, and only the staying ones can take tasks.
+spec fn Plan.has_workers_of(self, view: View) -> Bool {
+  every worker: WorkerId {
+    @loads.has(worker) == (view.positions.has(worker) and view.standing(worker) is :staying)
+      and @drained_loads.has(worker)
+        == (view.positions.has(worker) and view.standing(worker) is not :staying)
+  }
 }
 
 spec fn Plan.leaves_alone(self, view: View, task: TaskId) -> Bool {
@@ -85,18 +119,20 @@ spec fn Plan.leaves_alone(self, view: View, task: TaskId) -> Bool {
 // another worker has on its disk.
 pub fn Plan.new(view: View, max_lag: Size) -> Plan {
   claim result.moves.is_empty()
-  claim every worker: WorkerId { result.loads.has(worker) == view.positions.has(worker) }
+  claim result.has_workers_of(view)
 
   // A healthy task is given to nobody but its owner.
   claim every task in 0..view.tasks.size { result.leaves_alone(view, task) }
 
-  var plan = Plan { loads: Map.of(view.positions.keys(), worker => (worker, 0)) }
-  var backlogs = copy plan.loads  // This has the records that each worker has yet to restore.
+  var plan = Plan.empty(view)
+
+  // This has the records that each worker has yet to restore.
+  var backlogs = Map.of(view.positions.keys(), worker => (worker, 0))
   var orphans = List<TaskId>()
   for task, status in view.tasks {
     invariant plan.moves.is_empty()
     invariant every done, _ in plan.runners { done < task }
-    invariant every worker: WorkerId { plan.loads.has(worker) == view.positions.has(worker) }
+    invariant plan.has_workers_of(view)
     invariant every orphan in orphans { orphan < task and view.tasks[orphan].health is :silent }
     invariant every done in 0..task { plan.leaves_alone(view, done) }
     invariant every orphan in orphans { orphan < task and not plan.runners.has(orphan) }
@@ -118,13 +154,18 @@ pub fn Plan.new(view: View, max_lag: Size) -> Plan {
   // Each goes to the worker that could resume it soonest, even if that leaves the load uneven.
   for at, task in orphans {
     invariant plan.moves.is_empty()
-    invariant every worker: WorkerId { plan.loads.has(worker) == view.positions.has(worker) }
+    invariant plan.has_workers_of(view)
     invariant every done in 0..view.tasks.size { plan.leaves_alone(view, done) }
     invariant every i in at..orphans.size { not plan.runners.has(orphans[i]) }
 
     workers = view.positions.keys()
     heir = workers.min_by(worker => {
-      (backlogs[worker] + view.lag(task, worker), plan.loads[worker], worker)
+      (
+        backlogs[worker] + view.lag(task, worker),
+        view.is_drained(worker),
+        plan.load(worker),
+        worker,
+      )
     }) else break
 
     plan.run(task, heir)
@@ -134,18 +175,28 @@ pub fn Plan.new(view: View, max_lag: Size) -> Plan {
   plan
 }
 
+fn Plan.empty(view: View) -> Plan {
+  workers = view.positions.keys()
+  Plan {
+    loads: Map.of(workers.filter(worker => not view.is_drained(worker)), worker => (worker, 0)),
+    drained_loads: Map.of(workers.filter(worker => view.is_drained(worker)), worker => (worker, 0)),
+  }
+}
+
+fn Plan.load(self, worker: WorkerId) -> Size { @loads.get(worker) else @drained_loads[worker] }
+
 fn Plan.run(edit self, task: TaskId, worker: WorkerId) {
   proved require not @runners.has(task)
 
   @runners[task] = worker
-  @loads[worker] += 1
+  if @drained_loads.has(worker) { @drained_loads[worker] += 1 } else { @loads[worker] += 1 }
 }
 
 // Whether the move is still possible, and would bring the load closer to even.
 pub fn Plan.is_useful(self, view: View, move: Move) -> Bool {
   claim result == (@is_current(view, move) and @is_gain(move))
 
-  balance = Balance.of(@loads.values())
+  balance = @balance()
   move.epoch == view.tasks[move.task].epoch
     and @can_leave(view, balance, move.task)
     and @can_receive(balance, move.to)
@@ -153,15 +204,17 @@ pub fn Plan.is_useful(self, view: View, move: Move) -> Bool {
 
 fn Plan.can_leave(self, view: View, balance: Balance, task: TaskId) -> Bool {
   owner = view.tasks[task].owner
-  @runners.get(task) == owner and not @moves.has(task) and balance.can_give(@loads[owner])
+  @runners.get(task) == owner
+    and not @moves.has(task)
+    and (@drained_loads.has(owner) or balance.can_give(@loads[owner]))
 }
 
 fn Plan.can_receive(self, balance: Balance, worker: WorkerId) -> Bool {
   @loads.get(worker) is some(load) and balance.can_take(load)
 }
 
-// The tasks that a plan may yet move, sorted once for a whole round, with the cheapest last. As the
-// plan grows, no worker becomes a giver or a taker, so the lists only have to shrink.
+// The tasks that a plan may yet move, sorted once for a whole round, with the first to go last. As
+// the plan grows, no worker becomes a giver or a taker, so the lists only have to shrink.
 pub type Candidates {
   from_nothing: List<TaskId>,
   from_copy: Map<WorkerId, List<TaskId>>,  // for each taker, the tasks that it has a copy of
@@ -179,21 +232,20 @@ spec fn Plan.is_spare(self, view: View, task: TaskId) -> Bool {
   not @moves.has(task)
     and view.tasks.get(task) is some(status)
     and @runners.get(task) == status.owner
-    and @loads.get(status.owner) is some(load)
-    and load > giving_level(@loads.values(), 0)
+    and @is_giver(status.owner)
 }
 
 pub fn Plan.candidates(self, view: View) -> Candidates {
   claim @is_covered_by(view, result)
 
-  balance = Balance.of(@loads.values())
+  balance = @balance()
   all_tasks: List<TaskId> = List.filled_by(view.tasks.size, task => task)
   spare = all_tasks.filter(task => @can_leave(view, balance, task))
-  from_nothing = spare.sorted_by(task => (-view.tasks[task].end, -task))
+  from_nothing = spare.sorted_by(task => (view.is_on_drained(task), -view.tasks[task].end, -task))
 
   from_copy = Map.of(@takers(balance), worker => {
     held = view.positions[worker].keys().filter(task => @can_leave(view, balance, task))
-    (worker, held.sorted_by(task => (-view.lag(task, worker), -task)))
+    (worker, held.sorted_by(task => (view.is_on_drained(task), -view.lag(task, worker), -task)))
   })
 
   Candidates { from_nothing, from_copy }
@@ -203,7 +255,8 @@ fn Plan.takers(self, balance: Balance) -> List<WorkerId> {
   @loads.keys().filter(worker => @can_receive(balance, worker))
 }
 
-// The useful move with the least to replay. So state that's left on a disk is used first.
+// The useful move with the least to replay, off a drained worker if there's such a move. So state
+// that's left on a disk is used first.
 pub fn Plan.cheapest_move(self, view: View, edit candidates: Candidates) -> Move? {
   proved require @is_covered_by(view, candidates)
   claim @is_covered_by(view, candidates)
@@ -214,10 +267,10 @@ pub fn Plan.cheapest_move(self, view: View, edit candidates: Candidates) -> Move
     every move: Move { not (@is_current(view, move) and @is_gain(move)) }
   }
 
-  balance = Balance.of(@loads.values())
+  balance = @balance()
   takers = @takers(balance)
   prove every worker, load in @loads {
-    if load < taking_level(@loads.values(), 0) { takers.has(worker) }
+    if load < taking_level(@loads.values(), @stranded()) { takers.has(worker) }
   }
 
   // Any taker is as good as another for a task that it has no copy of.
@@ -232,7 +285,10 @@ pub fn Plan.cheapest_move(self, view: View, edit candidates: Candidates) -> Move
     options.push((task, worker))
   }
 
-  (task, to) = try options.min_by(((task, to)) => (view.lag(task, to), @loads[to], task, to))
+  (task, to) = try options.min_by(((task, to)) => {
+    (not view.is_on_drained(task), view.lag(task, to), @loads[to], task, to)
+  })
+
   Move { task, epoch: view.tasks[task].epoch, to }
 }
 
@@ -261,14 +317,21 @@ pub fn Plan.add(edit self, move: Move) {
   spec from = @loads.keys().find(@runners[move.task]) else 0
   spec to = @loads.keys().find(move.to) else 0
   spec earlier = @moves
-  @loads[@runners[move.task]] -= 1
+  spec stranded = @stranded()
+  giver = @runners[move.task]
+  if @drained_loads.has(giver) { @drained_loads[giver] -= 1 } else { @loads[giver] -= 1 }
   @loads[move.to] += 1
   @moves[move.task] = move
   prove every worker, load in @loads { load == tasks_bound_for(worker, @runners, @moves) } by {
     one_more_move(@runners, earlier, @moves, move, worker)
   }
 
-  proof givers_do_not_take(before, 0)
-  prove is_moved(before, @loads.values(), from, to)
-  proof gain_of_a_move(before, @loads.values(), 0, from, to)
+  proof givers_do_not_take(before, stranded)
+  if @drained_loads.has(giver) {
+    prove is_placed(before, @loads.values(), to)
+    proof gain_of_a_placement(before, @loads.values(), stranded, to)
+  } else {
+    prove is_moved(before, @loads.values(), from, to)
+    proof gain_of_a_move(before, @loads.values(), stranded, from, to)
+  }
 }

@@ -1,12 +1,13 @@
 import random
 
 // Each task has 1,000 records, and none of the workers has reported a copy.
-fn view_of(owners: [WorkerId], alive: [WorkerId]) -> View {
+fn view_of(owners: [WorkerId], alive: [WorkerId], draining: [WorkerId] = []) -> View {
   View {
     tasks: owners.map(owner => {
       Status { owner, epoch: 0, health: :running, end: 1000, arrived: 1000 }
     }),
     positions: Map.of(alive, worker => (worker, Map<TaskId, Size>())),
+    drained: Map.of(draining, worker => (worker, Standing.draining)),
   }
 }
 
@@ -20,6 +21,8 @@ fn Plan.cheapest_of_all(self, view: View) -> Move? {
     }
   }
 
+  urgent = useful.filter(move => view.drained.has(view.tasks[move.task].owner))
+  if not urgent.is_empty() { useful = urgent }
   useful.min_by(move => (view.lag(move.task, move.to), @loads[move.to], move.task, move.to))
 }
 
@@ -47,7 +50,7 @@ test "tasks go back to the disk that has them before any is warmed from nothing"
   expect all_moves(view) == [(4, 2), (0, 2), (1, 1), (2, 1)]
 }
 
-test "each move is the cheapest, even with ties and dead workers" (seed: Int) {
+test "each move is the cheapest, even with ties, and dead or draining workers" (seed: Int) {
   var rng = random.new(seed)
   workers = rng.between(1, 6)
   ids: List<WorkerId> = List.filled_by(workers, id => id)
@@ -63,6 +66,12 @@ test "each move is the cheapest, even with ties and dead workers" (seed: Int) {
   }
 
   _ = all_moves(view)
+
+  for id in ids {
+    if rng.chance(0.3) { view.drained[id] = :draining }
+  }
+
+  expect all_moves(view).all(((_, to)) => not view.drained.has(to))
 }
 
 test "a move is dropped once it has happened, or its worker has gone, or it wouldn't help" {
@@ -121,4 +130,47 @@ test "with no worker alive there is nothing to plan" {
   var view = view_of([9], alive: [])
   view.tasks[0].health = :silent
   expect Plan.new(view, max_lag: 50).runners.is_empty() and all_moves(view) == []
+}
+
+test "a draining worker's tasks are shared among the others, and it takes none" {
+  expect all_moves(view_of([0, 0, 0, 1], alive: [0, 1, 2], draining: [0]))
+    == [(0, 2), (1, 1), (2, 2)]
+  expect all_moves(view_of([0, 0, 0], alive: [0, 1], draining: [1])) == []
+  expect all_moves(view_of([0, 0, 1], alive: [0, 1], draining: [0, 1])) == []
+}
+
+test "a move off a draining worker comes before a cheaper one" {
+  var view = view_of([0, 0, 0, 0, 0, 1], alive: [0, 1, 2], draining: [1])
+  view.positions[2][3] = 1000
+  expect all_moves(view) == [(5, 2), (3, 2), (0, 2)]
+}
+
+test "a draining worker's task doesn't go to a copy on a worker that has its share" {
+  var view = view_of([0, 1], alive: [0, 1, 2], draining: [1])
+  view.positions[0][1] = 1000
+  expect all_moves(view) == [(1, 2)]
+}
+
+test "a move is dropped once its worker drains, or a draining worker's tasks will fill the gap" {
+  move = Move { task: 0, epoch: 0, to: 1 }
+  for (draining, is_useful) in [(0, true), (1, false), (2, false)] {
+    view = view_of([0, 0, 0, 1, 2, 2], alive: [0, 1, 2], draining: [draining])
+    expect Plan.new(view, max_lag: 50).is_useful(view, move) == is_useful
+  }
+}
+
+test "a task that is down goes to a draining worker only if that has less to replay" {
+  var view = view_of([9, 1], alive: [0, 1], draining: [0])
+  view.tasks[0].health = each(:silent, :rebuilding(0))
+  view.positions[0][0] = 400
+  view.positions[1][0] = 400
+  expect Plan.new(view, max_lag: 50).runners[0] == 1
+  view.positions[0][0] = 401
+  expect Plan.new(view, max_lag: 50).runners[0] == 0
+}
+
+test "between two draining workers, a task that is down goes to the emptier" {
+  var view = view_of([9, 0], alive: [0, 1], draining: [0, 1])
+  view.tasks[0].health = :silent
+  expect Plan.new(view, max_lag: 50).runners[0] == 1
 }
