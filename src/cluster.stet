@@ -6,7 +6,7 @@ import ./events { Event, Machine, Script }
 import ./inputs { TaskId }
 import ./network { Faults, Network }
 import ./partition { Health, Partition, Reply, Request }
-import ./policy { Policy, Tick, WorkerId }
+import ./policy { Policy, Standing, Tick, WorkerId }
 import ./replica { Replica }
 import ./totals { Totals }
 import ./worker { LagReport, Orders, Worker }
@@ -184,7 +184,7 @@ fn Cluster.apply(edit self, event: Event) {
       match action {
         :crash => @workers[id].crash()
         :wipe => @workers[id].lose_disk()
-        :restart | :cut | :heal => {}
+        :restart | :cut | :heal | :drain | :undrain => {}
       }
     }
   }
@@ -233,7 +233,8 @@ fn Cluster.serve(edit self, request: Request, edit step: Step) {
   }
 
   before = @partitions[request.task].status(@scenario.policy, @now)
-  reply = @partitions[request.task].handle(request, :staying, @scenario.policy, @now)
+  sender = @machines[request.worker].standing
+  reply = @partitions[request.task].handle(request, sender, @scenario.policy, @now)
   if reply.status.owner != before.owner {
     :fetch(_, _, some(bid)) = request.ask else panic("only a bid moves a task")
     step.handovers.push(Handover {
@@ -259,7 +260,19 @@ fn Cluster.run_worker(edit self, id: WorkerId, edit step: Step) {
 fn Cluster.run_round(edit self) {
   tasks = @partitions.map(each => each.status(@scenario.policy, @now))
   @send(:log_report(LogReport { sent_at: @now, tasks }))
-  for id, orders in @coordinator.round(@scenario.policy, @now) { @send(:orders(id, orders)) }
+  for id, orders in @coordinator.round(@drained(), @scenario.policy, @now) {
+    @send(:orders(id, orders))
+  }
+}
+
+// The workers that aren't staying.
+pub fn Cluster.drained(self) -> Map<WorkerId, Standing> {
+  var drained = Map<WorkerId, Standing>()
+  for id, machine in @machines {
+    if machine.standing is not :staying { drained[id] = machine.standing }
+  }
+
+  drained
 }
 
 // The copy that's processing the task's input, or none while the task is down.

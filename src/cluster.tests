@@ -211,8 +211,17 @@ test "a crashed worker's task goes to the disk that it was moved away from" {
   }
 }
 
+test "a draining worker hands on its tasks, and each stops for at most a round trip" {
+  var watcher = Watcher.new(Scenario { ..scenario_of("drain:0@5"), seed: each(1..4) })
+  watcher.run(400)
+  watcher.expect_running()
+  expect watcher.handovers.map(moved => (moved.to, moved.health))
+    == List.filled(3, (1, Health.running))
+  expect 3 <= watcher.downtime <= 3 * 6
+}
+
 test "with no budget, or no copy that can catch up, healthy tasks stay where they are" {
-  var scenario = scenario_of("join@0")
+  var scenario = scenario_of(each("join@0", "drain:0@0"))
   if each(true, false) { scenario.policy.budget = 0 } else { scenario.policy.replay_rate = 1 }
   var watcher = Watcher.new(scenario)
   watcher.run(300)

@@ -4,7 +4,7 @@ import ./budget { Budget, Permit, Slot }
 import ./inputs { TaskId }
 import ./partition { Status }
 import ./plan { Move, Plan, View }
-import ./policy { Policy, Tick, WorkerId }
+import ./policy { Policy, Standing, Tick, WorkerId }
 import ./replica { Order }
 import ./worker { LagReport, Orders }
 
@@ -37,13 +37,19 @@ pub fn Coordinator.read_lag_report(edit self, take report: LagReport) {
   @lag_reports[report.worker] = report
 }
 
-// Returns the orders for each worker that seems to be alive.
-pub fn Coordinator.round(edit self, policy: Policy, now: Tick) -> Map<WorkerId, Orders> {
+// Returns the orders for each worker that seems to be alive. `drained` has those that aren't
+// staying.
+pub fn Coordinator.round(
+  edit self,
+  drained: Map<WorkerId, Standing>,
+  policy: Policy,
+  now: Tick,
+) -> Map<WorkerId, Orders> {
   // Every permit in the orders comes from that budget.
   claim every _, orders in result { orders.are_paid_by(@budget) }
   claim @budget.now == now or @budget.now == old @budget.now
 
-  view = @view(policy, now) else return Map()
+  view = @view(drained, policy, now) else return Map()
   var plan = Plan.new(view, policy.max_lag)
   permits = @plan_moves(edit plan, view, policy, now)
 
@@ -62,13 +68,13 @@ pub fn Coordinator.round(edit self, policy: Policy, now: Tick) -> Map<WorkerId, 
   orders
 }
 
-fn Coordinator.view(self, policy: Policy, now: Tick) -> View? {
+fn Coordinator.view(self, drained: Map<WorkerId, Standing>, policy: Policy, now: Tick) -> View? {
   var positions = Map<WorkerId, Map<TaskId, Size>>()
   for id, report in @lag_reports {
     if now - report.sent_at <= policy.timeout() { positions[id] = report.positions }
   }
 
-  View { tasks: (try @log_report).tasks, positions }
+  View { tasks: (try @log_report).tasks, positions, drained }
 }
 
 // Carries on with the moves that are still useful, and then starts more while the budget lasts.

@@ -5,6 +5,7 @@ type Bench {
   coordinator: Coordinator = Coordinator.new(rules),
   tasks: List<Status>,
   newcomer: Map<TaskId, Size>? = some(Map()),  // This is none while it's down.
+  drained: Map<WorkerId, Standing> = Map(),
   now: Tick = 0,
 }
 
@@ -23,7 +24,7 @@ fn Bench.round(edit self) -> Text {
     @coordinator.read_lag_report(LagReport { worker: 1, sent_at: @now, positions })
   }
 
-  all_orders = @coordinator.round(rules, @now)
+  all_orders = @coordinator.round(@drained, rules, @now)
   orders = all_orders.get(1) else return "dead"
   var words = List<Text>()
   for task, order in orders.by_task {
@@ -52,6 +53,13 @@ test "the next warm-up waits until the last one's permit has expired" {
   expect bench.round() == "bid 0, warm 1"
 }
 
+test "a worker's warm-up is called off as soon as it drains" {
+  var bench = Bench.new()
+  expect bench.round() == "warm 0"
+  bench.drained[1] = :draining
+  expect bench.round() == ""
+}
+
 test "a worker that stops reporting is given up after the timeout" {
   var bench = Bench.new()
   expect bench.round() == "warm 0"
@@ -66,12 +74,12 @@ test "a report that was overtaken is ignored" {
   bench.coordinator.read_log_report(LogReport { sent_at: 4, tasks: [] })
   positions: Map<TaskId, Size> = Map.of_pairs([(0, 100)])
   bench.coordinator.read_lag_report(LagReport { worker: 1, sent_at: 4, positions })
-  view = bench.coordinator.view(rules, 5) else panic("the log has reported")
+  view = bench.coordinator.view(Map(), rules, 5) else panic("the log has reported")
   expect view.lag(0, 1) == 100
 }
 
 test "it gives no orders before the log has reported" {
   var coordinator = Coordinator.new(rules)
   coordinator.read_lag_report(LagReport { worker: 0, sent_at: 0, positions: Map() })
-  expect coordinator.round(rules, 5).is_empty()
+  expect coordinator.round(Map(), rules, 5).is_empty()
 }

@@ -1,5 +1,5 @@
 // What happens to the workers' machines during a run, written as in `join@50` or `crash:2@300`.
-import ./policy { Tick, WorkerId }
+import ./policy { Standing, Tick, WorkerId }
 
 pub table Action | story: Str {
   crash          | "crashes"
@@ -7,6 +7,8 @@ pub table Action | story: Str {
   restart        | "restarts"
   cut            | "is cut off from the network"
   heal           | "is back on the network"
+  drain          | "starts draining"
+  undrain        | "is back in service"
 }
 
 pub type Change = join | on(worker: WorkerId, action: Action)
@@ -22,7 +24,8 @@ pub Event is Shown {
 }
 
 pub Event is FromText {
-  misfit = "must be join@TICK, or crash, wipe, restart, cut or heal and then :WORKER@TICK"
+  misfit =
+    "must be join@TICK, or crash, wipe, restart, cut, heal, drain or undrain and then :WORKER@TICK"
 
   fn read(text: Str) -> Event? {
     (what, tick) = text.cut('@')
@@ -36,7 +39,7 @@ pub Event is FromText {
 
 fn read_size(digits: Str) -> Size? { Size.of(try digits.parse_digits(10)) }
 
-pub data Machine { is_up: Bool = true, is_connected: Bool = true }
+pub data Machine { is_up: Bool = true, is_connected: Bool = true, standing: Standing = :staying }
 
 pub fn Machine.is_working(self) -> Bool { @is_up and @is_connected }
 
@@ -48,6 +51,8 @@ pub fn Machine.after(self, action: Action) -> Machine? {
     :restart => if @is_up { none } else { Machine { ..self, is_up: true } }
     :cut => if @is_connected { Machine { ..self, is_connected: false } } else { none }
     :heal => if @is_connected { none } else { Machine { ..self, is_connected: true } }
+    :drain => if @standing is :staying { Machine { ..self, standing: :draining } } else { none }
+    :undrain => if @standing is :staying { none } else { Machine { ..self, standing: :staying } }
   }
 }
 

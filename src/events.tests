@@ -22,3 +22,16 @@ test "an event that can't happen is refused" {
     each("restart:0@5", "heal:0@5", "crash:0@1 crash:0@2", "cut:0@1 cut:0@2")
   ) fails BadEvent { reason: :no_effect, .. }
 }
+
+test "drains and undrains take turns, whatever else happens to the worker" {
+  _ = script_of("crash:0@1 drain:0@2 restart:0@3 cut:0@4 wipe:0@5 undrain:0@6 drain:0@6 heal:0@7")
+  expect script_of(
+    each(
+      "undrain:0@5",
+      "drain:0@1 undrain:0@2 undrain:0@3",
+      "drain:0@1 wipe:0@2 restart:0@3 drain:0@4",
+      "drain:0@1 restart:0@90",
+      "drain:0@1 crash:0@2 undrain:0@3 crash:0@4",
+    )
+  ) fails BadEvent { reason: :no_effect, .. }
+}

@@ -13,7 +13,8 @@ const usual = Policy {}
 
 // Simulates stream workers that warm a copy of a task before they move it.
 data Options {
-  // join@TICK, or crash, wipe, restart, cut or heal and then :WORKER@TICK (default: join@0)
+  // join@TICK, or crash, wipe, restart, cut, heal, drain or undrain and then :WORKER@TICK (default:
+  // join@0)
   events: List<Event>,
   workers: Positive = 3,  // workers at the start, numbered from 0
   tasks: Positive = 12,  // tasks to share among them

@@ -33,6 +33,22 @@ test "a crash and a failover are told apart from a move" with scenarios {
   })
 }
 
+test "a draining worker's load is shown in brackets while it's working" with scenarios {
+  with_tool(() => {
+    output = run_command("{small} --ticks 8 drain:0@1 cut:0@2 heal:0@3 undrain:0@4").stdout
+    expect output.contains("   1  worker 0 starts draining\n")
+    expect output.contains("   4  worker 0 is back in service\n")
+    expect rows_of(output.split_text("\n\n").list()[2])[..5]
+      == ["0 2 0 0 0 even", "1 (2) 0 0 0 2", "2 - 0 2 0 2", "3 (2) 0 0 0 2", "4 2 0 0 0 even"]
+  })
+}
+
+test "--help lists drain and undrain" with scenarios {
+  with_tool(() => {
+    expect run_command("--help").stdout.contains("drain or undrain")
+  })
+}
+
 test "after one crash, each of the worker's tasks resumes once" with scenarios {
   with_tool(() => {
     output = run_command("crash:1@51 restart:1@51 --seed 4 --history 100 --ticks 80").stdout
@@ -65,10 +81,15 @@ test "a wrong command line exits with 2, and says why" with scenarios {
     ("--loss 101", "--loss must be 0 to 100 (see --help)"),
     ("join@600", "join@600: the run has ended by then"),
     ("crash:3@1", "crash:3@1: there is no such worker by then (they are numbered from 0)"),
+    (
+      "drain:1@5 crash:1@8 restart:1@9 drain:1@300",
+      "drain:1@300: the worker is already in that state",
+    ),
+    ("undrain:0@1", "undrain:0@1: the worker is already in that state"),
     ("heal:0@1", "heal:0@1: the worker is already in that state"),
     (
       "melt:0@1",
-      "EVENT must be join@TICK, or crash, wipe, restart, cut or heal and then :WORKER@TICK (see --help)",
+      "EVENT must be join@TICK, or crash, wipe, restart, cut, heal, drain or undrain and then :WORKER@TICK (see --help)",
     ),
   )
 

@@ -20,6 +20,7 @@ pub type Happening =
 pub data Sample {
   at: Tick,
   loads: List<Size?>,
+  drained: Set<WorkerId> = Set(),
   moves_needed: Size,
   warming: Size,
   down: Size,
@@ -165,8 +166,12 @@ fn Observer.check_totals(edit self, totals: Totals) {
 
 fn Observer.watch_load(edit self, world: Cluster, at: Tick, warming: Size, down: Size) {
   loads = world.loads()
-  working = loads.filter_map(load => load)
-  moves_needed = Balance.of(working, stranded: @watches.size - working.sum()).moves_needed
+  var staying = List<Size>()
+  for id, load in loads {
+    if load is some(count) and world.machines[id].standing is :staying { staying.push(count) }
+  }
+
+  moves_needed = Balance.of(staying, stranded: @watches.size - staying.sum()).moves_needed
   if moves_needed > 0 {
     @outcome.even_since = none
   } else if @outcome.even_since is none {
@@ -177,6 +182,7 @@ fn Observer.watch_load(edit self, world: Cluster, at: Tick, warming: Size, down:
   ticks = world.scenario.script.ticks
   if at % ticks.ceil_div(sample_count) == 0 or at == ticks - 1 {
     replayed = @outcome.warmed + @outcome.restored
-    @outcome.samples.push(Sample { at, loads, moves_needed, warming, down, replayed })
+    drained = Set.of(world.drained().keys())
+    @outcome.samples.push(Sample { at, loads, drained, moves_needed, warming, down, replayed })
   }
 }

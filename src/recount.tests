@@ -91,6 +91,7 @@ fn Recount.note(edit self, event: Event) {
     :on(id, :restart) => _ = @stopped.swap_remove(id)
     :on(id, :cut) => _ = @cut_off.add(id)
     :on(id, :heal) => _ = @cut_off.swap_remove(id)
+    :on(_, :drain | :undrain) => panic("drains aren't counted yet")
   }
 }
 

@@ -2,6 +2,7 @@
 import unicode { format_table }
 import ./cluster { Handover, Scenario }
 import ./observer { Happening, Outcome, Sample }
+import ./policy { WorkerId }
 
 const bar_width = 20
 
@@ -61,7 +62,7 @@ pub fn progress(samples: [Sample]) -> Text {
   // A bar has one mark for each move, unless that would make the longest too wide.
   scale = max(samples.map(sample => sample.moves_needed).max() else 0, bar_width)
   for sample in samples {
-    loads = sample.loads.map(load => if load is some(count) { "{count}" } else { "-" })
+    loads = List.filled_by(sample.loads.size, worker => describe_load(sample, worker))
     bar = "#".repeat((sample.moves_needed * bar_width).ceil_div(scale))
     rows.push([
       "{sample.at}",
@@ -74,6 +75,11 @@ pub fn progress(samples: [Sample]) -> Text {
   }
 
   format_table(rows, [:right, :left, :right, :right, :right])
+}
+
+fn describe_load(sample: Sample, worker: WorkerId) -> Text {
+  count = sample.loads[worker] else return "-"
+  if sample.drained.has(worker) { "({count})" } else { "{count}" }
 }
 
 table Measure    | label: Str {

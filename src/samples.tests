@@ -9,7 +9,7 @@ import ./policy { Policy, Tick }
 fn random_events(edit rng: random.Rng, workers: Size, ticks: Tick) -> List<Event> {
   var machines = List.filled(workers, Machine {}), events = List<Event>(), at = 0
   actions: List<Action> = if rng.chance(0.5) {
-    Action.all
+    [:crash, :wipe, :restart, :cut, :heal]
   } else {
     [:crash, :wipe, :restart, :restart]
   }
