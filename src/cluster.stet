@@ -63,6 +63,7 @@ pub data Step {
   at: Tick,
   events: List<Event> = [],
   handovers: List<Handover> = [],
+  leavers: List<WorkerId> = [],
   warmed: Size = 0,
   restored: Size = 0,
 }
@@ -164,10 +165,16 @@ pub fn Cluster.step(edit self) -> Step {
   }
 
   for id in 0..@workers.size {
-    if @machines[id].is_up { @run_worker(id, edit step) }
+    if @machines[id].is_running() { @run_worker(id, edit step) }
   }
 
   if @now % @scenario.policy.report_every == 0 { @run_round() }
+  step.leavers = @leavers()
+  for id in step.leavers {
+    @workers[id].shut_down()
+    @machines[id].standing = :left
+  }
+
   @now += 1
   prove @coordinator.budget.now < @now
   step
@@ -208,8 +215,8 @@ fn Cluster.deliver(edit self, message: Message, edit step: Step) {
 
   match message {
     :request(request) => @serve(request, edit step)
-    :reply(to, reply) => if @machines[to].is_up { @workers[to].receive(reply) }
-    :orders(to, orders) => if @machines[to].is_up { @workers[to].obey(orders) }
+    :reply(to, reply) => if @machines[to].is_running() { @workers[to].receive(reply) }
+    :orders(to, orders) => if @machines[to].is_running() { @workers[to].obey(orders) }
     :lag_report(report) => @coordinator.read_lag_report(report)
     :log_report(report) => @coordinator.read_log_report(report)
   }
@@ -265,6 +272,15 @@ fn Cluster.run_round(edit self) {
   }
 }
 
+// The draining workers that own no task.
+fn Cluster.leavers(self) -> List<WorkerId> {
+  if not @machines.any(machine => machine.standing is :draining) { return [] }
+
+  counts = @task_counts()
+  ids: List<WorkerId> = List.filled_by(@machines.size, id => id)
+  ids.filter(id => @machines[id].standing is :draining and counts[id] == 0)
+}
+
 // The workers that aren't staying.
 pub fn Cluster.drained(self) -> Map<WorkerId, Standing> {
   var drained = Map<WorkerId, Standing>()
@@ -313,9 +329,14 @@ pub fn Cluster.warming_copies(self) -> List<(TaskId, WorkerId)> {
   found
 }
 
-// How many tasks each worker owns, or none for a worker that is down or cut off.
+// How many tasks each worker owns, or none for a worker that is down, is cut off or has left.
 pub fn Cluster.loads(self) -> List<Size?> {
-  var counts = List.filled(@workers.size, 0)
-  for each in @partitions { counts[each.owner] += 1 }
+  counts = @task_counts()
   List.filled_by(counts.size, id => if @machines[id].is_working() { counts[id] } else { none })
+}
+
+fn Cluster.task_counts(self) -> List<Size> {
+  var counts: List<Size> = List.filled(@workers.size, 0)
+  for each in @partitions { counts[each.owner] += 1 }
+  counts
 }

@@ -212,12 +212,34 @@ test "a crashed worker's task goes to the disk that it was moved away from" {
 }
 
 test "a draining worker hands on its tasks, and each stops for at most a round trip" {
-  var watcher = Watcher.new(Scenario { ..scenario_of("drain:0@5"), seed: each(1..4) })
-  watcher.run(400)
-  watcher.expect_running()
+  watcher = settle(Scenario { ..scenario_of("drain:0@5"), seed: each(1..4) })
+  expect watcher.cluster.loads() == [none, 6]
   expect watcher.handovers.map(moved => (moved.to, moved.health))
     == List.filled(3, (1, Health.running))
   expect 3 <= watcher.downtime <= 3 * 6
+}
+
+test "a drain outlasts other events, and only an undrain brings a worker back" {
+  (events, is_back) = each(
+    ("drain:0@5 crash:0@6 restart:0@7", false),
+    ("drain:0@5 wipe:0@6 restart:0@250", false),
+    ("cut:0@4 drain:0@5 heal:0@250", false),
+    ("drain:0@5 crash:0@300 restart:0@301", false),
+    ("drain:0@5 crash:0@300 undrain:0@301", false),
+    ("drain:0@5 crash:0@300 undrain:0@301 restart:0@302", true),
+    ("drain:0@5 undrain:0@300", true),
+    ("drain:0@5 undrain:0@100", true),
+  )
+
+  var watcher = Watcher.new(scenario_of(events))
+  watcher.run(600)
+  watcher.expect_settled()
+  expect watcher.cluster.loads() == if is_back { [some(3), some(3)] } else { [none, some(6)] }
+}
+
+test "a stopped or cut-off worker leaves once its tasks have failed over" {
+  watcher = settle(scenario_of(each("drain:0@5 crash:0@6", "cut:0@4 drain:0@5")))
+  expect watcher.cluster.machines[0].standing == :left
 }
 
 test "with no budget, or no copy that can catch up, healthy tasks stay where they are" {

@@ -57,6 +57,7 @@ pub fn Coordinator.round(
 
   // An owner is told to bid too, which is how it finds its tasks again after a restart.
   for task, runner in plan.runners {
+    if view.standing(runner) is :left { continue }
     orders[runner].by_task[task] = Order { bid_for: view.tasks[task].epoch }
   }
 
@@ -71,6 +72,7 @@ pub fn Coordinator.round(
 fn Coordinator.view(self, drained: Map<WorkerId, Standing>, policy: Policy, now: Tick) -> View? {
   var positions = Map<WorkerId, Map<TaskId, Size>>()
   for id, report in @lag_reports {
+    if drained.get(id) is some(:left) { continue }
     if now - report.sent_at <= policy.timeout() { positions[id] = report.positions }
   }
 

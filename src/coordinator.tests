@@ -1,3 +1,5 @@
+import ./partition { Health }
+
 const rules = Policy { max_lag: 10, budget: 1 }
 
 // Worker 0 has four tasks of 100 records each, and worker 1 is new.
@@ -82,4 +84,46 @@ test "it gives no orders before the log has reported" {
   var coordinator = Coordinator.new(rules)
   coordinator.read_lag_report(LagReport { worker: 0, sent_at: 0, positions: Map() })
   expect coordinator.round(Map(), rules, 5).is_empty()
+}
+
+// Worker 0 has two tasks, worker 1 is draining and has a third, and worker 2 is new.
+fn drain_bench() -> Coordinator {
+  var coordinator = Coordinator.new(Policy { ..rules, budget: 9 })
+  tasks = [0, 0, 1].map(owner => Status { owner, epoch: 0, health: :running, end: 9, arrived: 9 })
+  coordinator.read_log_report(LogReport { sent_at: 0, tasks })
+  coordinator.read_lag_report(LagReport { worker: 1, sent_at: 0, positions: Map() })
+  coordinator
+}
+
+// Runs a round in which workers 0 and 2 have just reported.
+fn Coordinator.round_with(edit self, standing: Standing, now: Tick) -> Map<WorkerId, Orders> {
+  for worker in [0, 2] {
+    @read_lag_report(LagReport { worker, sent_at: now, positions: Map() })
+  }
+
+  @round(Map.of_pairs([(1, standing)]), rules, now)
+}
+
+test "a leaver's last move counts as under way, however late the log's next report is" {
+  var coordinator = drain_bench()
+  expect coordinator.round_with(:draining, 5)[2].by_task.keys() == [2]
+  for now in 10..100 by 5 {
+    orders = coordinator.round_with(:left, now)
+    expect orders[2].by_task.keys() == [2] and not orders.has(1)
+  }
+}
+
+test "a task that is down doesn't go to a worker that has left, even with the best copy" {
+  var coordinator = drain_bench()
+  health: Health = each(:silent, :rebuilding(0))
+  tasks: List<Status> = [Status { owner: 0, epoch: 0, health, end: 100, arrived: 100 }]
+  coordinator.read_log_report(LogReport { sent_at: 1, tasks })
+  coordinator.read_lag_report(LagReport {
+    worker: 1,
+    sent_at: 1,
+    positions: Map.of_pairs([(0, 100)]),
+  })
+
+  expect coordinator.round_with(:draining, 5)[1].by_task.has(0)
+  expect coordinator.round_with(:left, 10)[0].by_task.has(0)
 }

@@ -41,7 +41,10 @@ fn read_size(digits: Str) -> Size? { Size.of(try digits.parse_digits(10)) }
 
 pub data Machine { is_up: Bool = true, is_connected: Bool = true, standing: Standing = :staying }
 
-pub fn Machine.is_working(self) -> Bool { @is_up and @is_connected }
+// A worker that has left runs nothing, but for the other events its machine is up until it crashes.
+pub fn Machine.is_running(self) -> Bool { @is_up and @standing is not :left }
+
+pub fn Machine.is_working(self) -> Bool { @is_running() and @is_connected }
 
 // Returns none if the action makes no sense, as with a restart of a machine that's up.
 pub fn Machine.after(self, action: Action) -> Machine? {

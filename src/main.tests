@@ -43,6 +43,20 @@ test "a draining worker's load is shown in brackets while it's working" with sce
   })
 }
 
+test "leavers are listed by number, straight after the tick's moves" with scenarios {
+  with_tool(() => {
+    output = run_command("{small} --ticks 24 join@0 join@0 drain:0@0 join@17 drain:3@17").stdout
+    expect rows_of(output.split_text("\n\n").list()[1]).filter(row => row.starts_with("17 "))[2..]
+      == [
+        "17 task 0 moves from worker 0 to 1, 0 behind",
+        "17 task 1 moves from worker 0 to 2, 0 behind",
+        "17 worker 0 leaves, 17 ticks after its drain began",
+        "17 worker 3 leaves, 0 ticks after its drain began",
+        "17 the load is even",
+      ]
+  })
+}
+
 test "--help lists drain and undrain" with scenarios {
   with_tool(() => {
     expect run_command("--help").stdout.contains("drain or undrain")

@@ -13,6 +13,7 @@ pub type Happening =
   | suffers(WorkerId, Action)
   | warms(task: TaskId, worker: WorkerId, lag: Size)
   | moves(Handover)
+  | leaves(worker: WorkerId, after: Size)
   | resumes(task: TaskId, worker: WorkerId, outage: Size)
   | evens_out
 
@@ -52,8 +53,9 @@ type Watch {
 type Observer {
   outcome: Outcome = Outcome {},
   watches: List<Watch>,
-  // For each worker, when it last warmed each task. A crash or a move ends a warm-up.
+  // For each worker, when it last warmed each task. Stopping or a move ends a warm-up.
   warmed_at: List<Map<TaskId, Tick>>,
+  draining_since: Map<WorkerId, Tick> = Map(),
 }
 
 pub fn run(scenario: Scenario) -> Outcome {
@@ -93,7 +95,12 @@ fn Observer.note_step(edit self, step: Step) {
       }
       :on(worker, action) => {
         @tell(step.at, :suffers(worker, action))
-        if action is :crash | :wipe { @warmed_at[worker].clear() }
+        match action {
+          :crash | :wipe => @warmed_at[worker].clear()
+          :drain => @draining_since[worker] = step.at
+          :undrain => _ = @draining_since.swap_remove(worker)
+          :restart | :cut | :heal => {}
+        }
       }
     }
   }
@@ -101,6 +108,12 @@ fn Observer.note_step(edit self, step: Step) {
   for handover in step.handovers {
     @tell(step.at, :moves(handover))
     _ = @warmed_at[handover.to].swap_remove(handover.task)
+  }
+
+  for worker in step.leavers {
+    since = @draining_since.swap_remove(worker) else panic("only a draining worker leaves")
+    @tell(step.at, :leaves(worker, step.at - since))
+    @warmed_at[worker].clear()
   }
 
   @outcome.handovers.extend(step.handovers)

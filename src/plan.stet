@@ -21,6 +21,12 @@ pub fn View.standing(self, worker: WorkerId) -> Standing { @drained.get(worker) 
 
 fn View.is_drained(self, worker: WorkerId) -> Bool { @standing(worker) is not :staying }
 
+// A worker that has left is counted too. The tasks that old reports still give it have really
+// moved, and if the plan forgot them, it would fill their places with others.
+fn View.counts(self, worker: WorkerId) -> Bool {
+  @positions.has(worker) or @standing(worker) is :left
+}
+
 fn View.is_on_drained(self, task: TaskId) -> Bool { @is_drained(@tasks[task].owner) }
 
 // How many records this worker would have to replay to run the task.
@@ -103,13 +109,13 @@ spec fn Plan.has_workers_of(self, view: View) -> Bool {
   every worker: WorkerId {
     @loads.has(worker) == (view.positions.has(worker) and view.standing(worker) is :staying)
       and @drained_loads.has(worker)
-        == (view.positions.has(worker) and view.standing(worker) is not :staying)
+        == (view.counts(worker) and view.standing(worker) is not :staying)
   }
 }
 
 spec fn Plan.leaves_alone(self, view: View, task: TaskId) -> Bool {
   if view.tasks.get(task) is some(status) and status.health is :running {
-    @runners.get(task) == if view.positions.has(status.owner) { some(status.owner) } else { none }
+    @runners.get(task) == if view.counts(status.owner) { some(status.owner) } else { none }
   } else {
     true
   }
@@ -146,9 +152,11 @@ pub fn Plan.new(view: View, max_lag: Size) -> Plan {
     }
 
     runner = view.better_copy(task, max_lag) else status.owner
-    if not view.positions.has(runner) { continue }
+    if not view.counts(runner) { continue }
     plan.run(task, runner)
-    if status.health is :rebuilding(_) { backlogs[runner] += view.lag(task, runner) }
+    if status.health is :rebuilding(_) and view.positions.has(runner) {
+      backlogs[runner] += view.lag(task, runner)
+    }
   }
 
   // Each goes to the worker that could resume it soonest, even if that leaves the load uneven.
@@ -176,10 +184,11 @@ pub fn Plan.new(view: View, max_lag: Size) -> Plan {
 }
 
 fn Plan.empty(view: View) -> Plan {
-  workers = view.positions.keys()
+  staying = view.positions.keys().filter(worker => not view.is_drained(worker))
+  drained = view.drained.keys().filter(worker => view.is_drained(worker) and view.counts(worker))
   Plan {
-    loads: Map.of(workers.filter(worker => not view.is_drained(worker)), worker => (worker, 0)),
-    drained_loads: Map.of(workers.filter(worker => view.is_drained(worker)), worker => (worker, 0)),
+    loads: Map.of(staying, worker => (worker, 0)),
+    drained_loads: Map.of(drained, worker => (worker, 0)),
   }
 }
 

@@ -37,6 +37,7 @@ fn describe(happening: Happening) -> Text {
     :suffers(worker, action) => "worker {worker} {action.story}"
     :warms(task, worker, lag) => "task {task} warms on worker {worker}, {lag.with_commas()} behind"
     :moves(handover) => describe_handover(handover)
+    :leaves(worker, after) => "worker {worker} leaves, {ticks(after)} after its drain began"
     :resumes(task, worker, outage) =>
       "task {task} resumes on worker {worker}, after {ticks(outage)} down"
     :evens_out => "the load is even"

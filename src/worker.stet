@@ -71,6 +71,12 @@ pub fn Worker.crash(edit self) {
   @orders_sent_at = 0
 }
 
+// It stops as in a crash, but saves every copy first.
+pub fn Worker.shut_down(edit self) {
+  for _, edit each in @replicas { each.save() }
+  @crash()
+}
+
 pub fn Worker.lose_disk(edit self) { self = Worker.new(@id, []) }
 
 pub fn Worker.obey(edit self, orders: Orders) {

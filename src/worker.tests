@@ -66,3 +66,12 @@ test "after a crash it reports what is on its disk, unless that was lost too" {
   bench.worker.lose_disk()
   expect bench.step().report?.positions.size == 0
 }
+
+test "a worker that shuts down keeps all that it has replayed, and forgets its orders" {
+  var bench = Bench.new()
+  for _ in 0..7 { _ = bench.step() }
+  bench.worker.shut_down()
+  work = bench.step()
+  expect work.report?.positions == Map.of_pairs([(0, 15), (1, 33), (2, 12)])
+  expect work.requests.is_empty()
+}
