@@ -74,6 +74,8 @@ pub type Script {
   pub readonly events: List<Event>,
 }
 
+pub fn Script.has_drain(self) -> Bool { @events.any(event => event.change is :on(_, :drain)) }
+
 // Events at the same tick keep the order that they're given in.
 pub fn Script.new(workers: Size, ticks: Size, events: [Event]) -> Script {
   script = Script { workers, ticks, events: events.sorted_by(event => event.at) }

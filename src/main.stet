@@ -66,7 +66,7 @@ fn main() -> u8 {
   var sections: List<Text> = [report.heading(scenario)]
   if not options.quiet { sections.push(report.story(outcome)) }
   sections.push(report.progress(outcome.samples))
-  sections.push(report.summary(outcome, cold))
+  sections.push(report.summary(outcome, cold, scenario.script.has_drain()))
 
   io.with_stdout(add => add(sections.join("\n"))) catch e {
     return io.report(3, "warm: the output is incomplete: {e}")

@@ -33,6 +33,37 @@ test "a crash and a failover are told apart from a move" with scenarios {
   })
 }
 
+const drains = embed "golden/drains/"
+
+test "it shows how a drain goes, with three more rows in the summary" with scenarios {
+  (name, arguments) = each(
+    ("scale_in", "drain:2@0 --delay 1 --ticks 360"),
+    (
+      "drain_before_joins",
+      "join@0 join@0 drain:1@0 --workers 2 --tasks 6 --history 2000 --budget 1 --delay 1 --ticks 180",
+    ),
+    (
+      "rolling_restart",
+      "drain:0@0 undrain:0@150 drain:1@250 undrain:1@400 --workers 2 --tasks 4 --history 2000 --checkpoint-every 1000 --delay 1 --ticks 480",
+    ),
+    ("called_off", "drain:2@0 undrain:2@160 --delay 1 --ticks 240"),
+    (
+      "crash_during_drain",
+      "drain:0@0 crash:1@50 --tasks 6 --history 4000 --budget 1 --delay 1 --ticks 360",
+    ),
+    (
+      "bid_in_flight",
+      "join@0 drain:1@27 --workers 1 --tasks 2 --history 2000 --delay 1 --ticks 60",
+    ),
+    ("nowhere_to_go", "drain:0@0 --workers 1 --tasks 2 --delay 1 --ticks 24"),
+  )
+
+  (_, output) = drains.first_where(file => file.0 == "{name}.txt") else panic("no such file")
+  with_tool(() => {
+    expect run_command(arguments) == CommandResult { stdout: output.utf8_lossy() }
+  })
+}
+
 test "a draining worker's load is shown in brackets while it's working" with scenarios {
   with_tool(() => {
     output = run_command("{small} --ticks 8 drain:0@1 cut:0@2 heal:0@3 undrain:0@4").stdout

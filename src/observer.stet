@@ -41,6 +41,8 @@ pub data Outcome {
   processed: Size = 0,
   waiting: Size = 0,
   totals_checked: Size = 0,
+  finished_drains: List<Size> = [],  // how many ticks each took
+  still_draining: Size = 0,
 }
 
 // What the observer keeps for one task.
@@ -79,6 +81,7 @@ pub fn run(scenario: Scenario) -> Outcome {
     if world.running_copy(task) is some(held) { observer.check_totals(held.totals) }
   }
 
+  observer.outcome.still_draining = observer.draining_since.size
   observer.outcome
 }
 
@@ -113,6 +116,7 @@ fn Observer.note_step(edit self, step: Step) {
   for worker in step.leavers {
     since = @draining_since.swap_remove(worker) else panic("only a draining worker leaves")
     @tell(step.at, :leaves(worker, step.at - since))
+    @outcome.finished_drains.push(step.at - since)
     @warmed_at[worker].clear()
   }
 

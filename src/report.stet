@@ -96,6 +96,9 @@ table Measure    | label: Str {
   processed      | "inputs processed"
   waiting        | "inputs still waiting"
   totals_checked | "totals checked and found right"
+  drains         | "drains finished"
+  longest_drain  | "longest finished drain, in ticks"
+  still_draining | "workers still draining"
 }
 
 fn measure(outcome: Outcome, which: Measure) -> Size? {
@@ -113,6 +116,9 @@ fn measure(outcome: Outcome, which: Measure) -> Size? {
     :processed => outcome.processed
     :waiting => outcome.waiting
     :totals_checked => outcome.totals_checked
+    :drains => outcome.finished_drains.size
+    :longest_drain => outcome.finished_drains.max()
+    :still_draining => outcome.still_draining
   }
 }
 
@@ -120,9 +126,10 @@ fn cell(outcome: Outcome, which: Measure) -> Text {
   if measure(outcome, which) is some(number) { number.with_commas() } else { "-" }
 }
 
-pub fn summary(warm: Outcome, cold: Outcome) -> Text {
+pub fn summary(warm: Outcome, cold: Outcome, has_drain: Bool) -> Text {
   var rows: List<List<Text>> = [["", "warm first", "move at once"]]
   for which in Measure.all {
+    if which is :drains | :longest_drain | :still_draining and not has_drain { continue }
     rows.push([which.label, cell(warm, which), cell(cold, which)])
   }
 
