@@ -1,6 +1,6 @@
 // These tests watch whole clusters from outside, and check the rules in NOTES.md at every tick.
 import ./inputs { input_at, key_count }
-import ./samples { ample_lag, random_scenario }
+import ./samples { ample_lag, each_scenario }
 
 type Watcher {
   cluster: Cluster,
@@ -10,6 +10,8 @@ type Watcher {
   downtime: Size = 0,
   replayed: Size = 0,
   warmed: Size = 0,
+  drained: Set<WorkerId> = Set(),
+  gone: Set<WorkerId> = Set(),  // the drained workers that have left
 }
 
 fn Watcher.new(scenario: Scenario) -> Watcher {
@@ -66,6 +68,7 @@ fn Watcher.step(edit self) {
   @warmed += step.warmed
 
   expect @cluster.warming_copies().size <= rules.budget
+  @follow_drains(step, positions)
 
   // Unless messages are lost, a task that was really running always counts as healthy. One that has
   // just come back on the network may not have been heard yet.
@@ -76,6 +79,7 @@ fn Watcher.step(edit self) {
     end = @cluster.partitions[moved.task].changes.end()
     @moved_at_end[moved.task] = end
     is_healthy = moved.health is :running or (is_reliable and was_running[moved.task])
+    expect not (is_healthy and @drained.has(moved.to))
     if is_healthy and not @cluster.has_just_crashed(moved.to) {
       expect end - (positions[moved.to].get(moved.task) else 0) <= rules.max_lag
     }
@@ -104,6 +108,31 @@ fn Watcher.step(edit self) {
   }
 }
 
+// `before` has the copies' positions at the start of the step.
+fn Watcher.follow_drains(edit self, step: Step, before: [Map<TaskId, Size>]) {
+  var wiped = Set<WorkerId>()
+  for event in step.events {
+    if event.change is :on(id, :wipe) { wiped.add(id) }
+    if event.change is :on(id, :drain) { @drained.add(id) }
+    if event.change is :on(id, :undrain) {
+      _ = @drained.swap_remove(id)
+      _ = @gone.swap_remove(id)
+    }
+  }
+
+  // A worker that has left gets no task and replays nothing, and a crash costs it nothing.
+  after = @cluster.positions()
+  for id in @gone {
+    expect step.handovers.all(moved => moved.to != id)
+    expect after[id] == if wiped.has(id) { Map() } else { before[id] }
+  }
+
+  idle = @drained.filter(id => @cluster.partitions.all(each => each.owner != id))
+  expect idle.has_all(@gone)
+  expect step.leavers == idle.difference(@gone).keys().sorted()
+  @gone = idle
+}
+
 fn Watcher.run(edit self, ticks: Size) {
   for _ in 0..ticks { @step() }
 }
@@ -120,7 +149,9 @@ fn Watcher.run_to_lull(edit self, ticks: Size) {
   panic("tasks keep moving")
 }
 
+// An unfinished drain counts as uneven.
 fn Cluster.is_even(self) -> Bool {
+  if @machines.any(machine => machine.standing is :draining) { return false }
   loads = @loads().filter_map(load => load)
   loads.all(a => loads.all(b => a - b <= 1))
 }
@@ -261,7 +292,7 @@ fn recover(scenario: Scenario) -> Watcher {
 
 test "the rules hold through any faults, and the cluster settles once they stop" (seed: Int) {
   set_time_limit(120s)
-  recover(random_scenario(seed, calm_from: 300, ticks: 1500)).expect_settled()
+  recover(each_scenario(seed, calm_from: 300, ticks: 1500)).expect_settled()
 }
 
 type Delay = Int where 2 <= it <= 8
@@ -289,7 +320,7 @@ type Tight = Int where 0 <= it <= 12
 
 test "a tight lag may keep the load uneven, but stops no task" (seed: Int, max_lag: Tight) {
   set_time_limit(120s)
-  var scenario = random_scenario(seed, calm_from: 300, ticks: 1500)
+  var scenario = each_scenario(seed, calm_from: 300, ticks: 1500)
   scenario.policy.max_lag = max_lag
   var watcher = recover(scenario)
   ample = ample_lag(scenario.input_rate, scenario.policy.max_delay)
@@ -307,7 +338,7 @@ test "a tight lag may keep the load uneven, but stops no task" (seed: Int, max_l
 
 test "with no budget nothing warms, and every task still recovers" (seed: Int, max_lag: Tight?) {
   set_time_limit(120s)
-  var scenario = random_scenario(seed, calm_from: 300, ticks: 1500)
+  var scenario = each_scenario(seed, calm_from: 300, ticks: 1500)
   scenario.policy.budget = 0
   scenario.policy.max_lag = max_lag else scenario.policy.max_lag
   var watcher = recover(scenario)
@@ -322,7 +353,7 @@ type Loss = Int where 5 <= it <= 30
 
 test "the load becomes even on a network that stays bad" (seed: Int, loss: Loss) {
   set_time_limit(120s)
-  var scenario = random_scenario(seed, calm_from: 300, ticks: 3000)
+  var scenario = each_scenario(seed, calm_from: 300, ticks: 3000)
   scenario.faults.loss = loss
   var watcher = Watcher.new(scenario)
   watcher.run(301)

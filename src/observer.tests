@@ -1,7 +1,7 @@
 import ./events { Event, Script }
 import ./network { Faults }
 import ./policy { Policy }
-import ./samples { random_scenario }
+import ./samples { each_scenario }
 
 // With no new input, and every message taking one tick, the numbers can be worked out by hand.
 fn outcome_of(events: [Event], faults: Faults = Faults {}) -> Outcome {
@@ -48,9 +48,10 @@ test "an outage that never ends is counted up to the end" {
 
 data Snapshot { step: Step, warming: List<(TaskId, WorkerId)> }
 
-// Whether the copy's worker crashed at this tick, or was handed the task.
+// Whether the copy's worker crashed or left at this tick, or was handed the task.
 fn Snapshot.ends_warm_up(self, task: TaskId, worker: WorkerId) -> Bool {
   @step.events.any(event => event.change is :on(id, :crash | :wipe) and id == worker)
+    or @step.leavers.has(worker)
     or @step.handovers.any(moved => moved.task == task and moved.to == worker)
 }
 
@@ -66,7 +67,7 @@ fn is_continued(recent: [Snapshot], task: TaskId, worker: WorkerId) -> Bool {
 
 test "the story lists each warm-up once, as it begins" (seed: Int) {
   set_time_limit(120s)
-  scenario = random_scenario(seed, calm_from: 300, ticks: 400)
+  scenario = each_scenario(seed, calm_from: 300, ticks: 400)
   var world = Cluster.new(scenario), past = List<Snapshot>(), begun = List<(Tick, Happening)>()
   for now in 0..scenario.script.ticks {
     step = world.step()

@@ -60,3 +60,36 @@ pub fn random_scenario(seed: Int, calm_from: Tick, ticks: Size) -> Scenario {
     seed,
   }
 }
+
+// Adds drains and undrains up to `calm_from`, which leave at least worker 0 staying.
+fn with_drains(scenario: Scenario, calm_from: Tick) -> Scenario {
+  script = scenario.script
+  var rng = random.new(~scenario.seed), events = copy script.events, drained = Set<Size>()
+  var at = rng.below(20)
+  while at < calm_from {
+    id = rng.below(
+      script.workers + script.events.count(event => event.change is :join and event.at <= at)
+    )
+    action: Action = if drained.has(id) { :undrain } else { :drain }
+    if action is :drain { drained.add(id) } else { _ = drained.swap_remove(id) }
+    events.push(Event { at, change: :on(id, action) })
+    at += rng.below(if rng.chance(0.4) { 4 } else { 80 })
+  }
+
+  if drained.has(0) {
+    events.push(Event { at: calm_from, change: :on(0, :undrain) })
+  }
+
+  Scenario {
+    ..scenario,
+    script: Script.new(script.workers, script.ticks, events) catch e {
+      panic("{e.event} can't happen")
+    },
+  }
+}
+
+// A random scenario, which is tried both without drains and with them.
+pub fn each_scenario(seed: Int, calm_from: Tick, ticks: Size) -> Scenario {
+  scenario = random_scenario(seed, calm_from, ticks)
+  if each(false, true) { with_drains(scenario, calm_from) } else { scenario }
+}
