@@ -1,7 +1,7 @@
 // These tests run the real main on a simulated machine.
 import server/scenarios { CommandResult, run_command }
 import ./recount { Recount }
-import ./samples { random_scenario }
+import ./samples { each_scenario }
 
 // With no new input, and every message taking one tick, the numbers can be worked out by hand.
 const small = "--workers 1 --tasks 2 --history 100 --input-rate 0 --replay-rate 10 --max-lag 0 --delay 1 --report-every 1"
@@ -174,7 +174,7 @@ test "the printed numbers agree with a second count" (
   max_lag: Few?,
 ) with scenarios {
   set_time_limit(120s)
-  var scenario = random_scenario(seed, calm_from: ticks - 1, ticks: ticks)
+  var scenario = each_scenario(seed, calm_from: ticks - 1, ticks: ticks)
   scenario.policy.budget = budget
   scenario.policy.max_lag = max_lag else scenario.policy.max_lag
 
@@ -201,7 +201,7 @@ test "the printed numbers agree with a second count" (
     [_, story, progress, summary] = output.split_text("\n\n") else panic("it prints four sections")
     expect rows_of(summary) == totals
     expect rows_of(progress) == samples
-    expect rows_of(story).filter(row => row.contains(" from worker ") or row.contains(" resumes "))
-      == warm.story
+    counted = [" from worker ", " leaves, ", " resumes "]
+    expect rows_of(story).filter(row => counted.any(words => row.contains(words))) == warm.story
   })
 }

@@ -27,6 +27,9 @@ pub type Recount {
   worker_count: Size,
   stopped: Set<WorkerId> = Set(),
   cut_off: Set<WorkerId> = Set(),
+  draining_since: Map<WorkerId, Tick> = Map(),
+  gone: Set<WorkerId> = Set(),
+  drain_times: List<Size> = [],
   healthy_lags: List<Size> = [],
   takeovers: Size = 0,
   outages: List<Size> = [],  // These have ended.
@@ -34,7 +37,7 @@ pub type Recount {
   restored: Size = 0,
   most_warming: Size = 0,
   even_from: Tick = 0,
-  pub readonly story: List<Text> = [],     // just the moves and the resumes
+  pub readonly story: List<Text> = [],     // just the moves, the leavers and the resumes
   pub readonly progress: List<Text> = [],  // a row for every tick, without its bar
 }
 
@@ -59,6 +62,7 @@ fn Recount.tick(edit self, now: Tick) {
     if message is :request(request) and not @cut_off.has(request.worker) { @overhear(request, now) }
   }
 
+  last_roles = @see_off(now)
   before = @copies(max(now - 1, 0))
   _ = @cluster.step()
   after = @copies(now)
@@ -67,7 +71,8 @@ fn Recount.tick(edit self, now: Tick) {
     was = before.get(key) else continue
     if was.role is :running { continue }
     gain = max(seen.position - was.position, 0)
-    if seen.role is :warming { @warmed += gain } else { @restored += gain }
+    role = last_roles.get(key) else seen.role
+    if role is :warming { @warmed += gain } else { @restored += gain }
   }
 
   for id in 0..@tasks.size { @time_outage(id, after, now) }
@@ -77,7 +82,7 @@ fn Recount.tick(edit self, now: Tick) {
   moves = @moves_from_even()
   if moves > 0 { @even_from = now + 1 }
 
-  loads = List.filled_by(@worker_count, id => if @works(id) { "{@load(id)}" } else { "-" })
+  loads = List.filled_by(@worker_count, id => @shown_load(id))
   down = @tasks.count(task => task.down_for > 0)
   replayed = (@warmed + @restored).with_commas()
   distance = if moves == 0 { "even" } else { "{moves}" }
@@ -91,11 +96,46 @@ fn Recount.note(edit self, event: Event) {
     :on(id, :restart) => _ = @stopped.swap_remove(id)
     :on(id, :cut) => _ = @cut_off.add(id)
     :on(id, :heal) => _ = @cut_off.swap_remove(id)
-    :on(_, :drain | :undrain) => panic("drains aren't counted yet")
+    :on(id, :drain) => @draining_since[id] = event.at
+    :on(id, :undrain) => {
+      _ = @draining_since.swap_remove(id)
+      _ = @gone.swap_remove(id)
+    }
   }
 }
 
-fn Recount.works(self, id: WorkerId) -> Bool { not @stopped.has(id) and not @cut_off.has(id) }
+// Notes who leaves at the end of this tick. Their copies then forget the roles that they replayed
+// in, so this returns those, by giving a twin of each leaver its last messages.
+fn Recount.see_off(edit self, now: Tick) -> Map<(TaskId, WorkerId), Role> {
+  var roles = Map<(TaskId, WorkerId), Role>()
+  for id in 0..@worker_count {
+    if @load(id) > 0 { continue }
+    since = @draining_since.swap_remove(id) else continue
+    @gone.add(id)
+    @drain_times.push(now - since)
+    @story.push("{now} worker {id} leaves, {(now - since).with_noun("tick")} after its drain began")
+
+    var twin = copy @cluster.workers.get(id) else continue
+    for message in @cluster.network.due.get(now) else [] {
+      if @cut_off.has(id) { break }
+      if message is :reply(to, reply) and to == id { twin.receive(reply) }
+      if message is :orders(to, orders) and to == id { twin.obey(orders) }
+    }
+
+    for task, held in twin.replicas { roles[(task, id)] = held.role(now) }
+  }
+
+  roles
+}
+
+fn Recount.shown_load(self, id: WorkerId) -> Text {
+  if not @works(id) { return "-" }
+  if @draining_since.has(id) { "({@load(id)})" } else { "{@load(id)}" }
+}
+
+fn Recount.works(self, id: WorkerId) -> Bool {
+  not @stopped.has(id) and not @cut_off.has(id) and not @gone.has(id)
+}
 
 fn Recount.load(self, id: WorkerId) -> Size { @tasks.count(task => task.owner == id) }
 
@@ -124,9 +164,10 @@ fn Recount.overhear(edit self, request: Request, now: Tick) {
     lag = task.end - bid.position
     is_ahead = task.reach is some(reach) and bid.position > reach
     may_move = is_silent or is_ahead or lag <= @cluster.scenario.policy.max_lag
-    if bid.epoch != task.epoch or not may_move { return }
+    if bid.epoch != task.epoch or not may_move or @gone.has(request.worker) { return }
 
     is_healthy = not is_silent and task.reach is none
+    if is_healthy and @draining_since.has(request.worker) { return }
     if is_healthy { @healthy_lags.push(lag) } else { @takeovers += 1 }
     verb = if is_healthy {
       "moves"
@@ -161,11 +202,12 @@ fn Recount.time_outage(edit self, id: TaskId, copies: Map<(TaskId, WorkerId), Se
   }
 }
 
-// Gives the emptiest worker a task that has no working owner, or else one from the fullest.
+// Gives the emptiest worker a task that has no working, staying owner, or else one from the
+// fullest.
 fn Recount.moves_from_even(self) -> Size {
   var loads = List<Size>(), moves = 0
   for id in 0..@worker_count {
-    if @works(id) { loads.push(@load(id)) }
+    if @works(id) and not @draining_since.has(id) { loads.push(@load(id)) }
   }
 
   if loads.is_empty() { return @tasks.size }
@@ -191,7 +233,7 @@ pub fn Recount.summary(self) -> List<(Text, Size?)> {
     seen.role is :running and @tasks[key.0].owner == key.1 and @works(key.1)
   })
 
-  [
+  var rows: List<(Text, Size?)> = [
     ("downtime, in ticks summed over tasks", outages.sum()),
     ("longest outage, in ticks", outages.max()),
     ("records replayed in the background", @warmed),
@@ -205,4 +247,12 @@ pub fn Recount.summary(self) -> List<(Text, Size?)> {
     ("inputs still waiting", scenario.tasks * scenario.input_rate * ticks - processed),
     ("totals checked and found right", @outages.size + running),
   ]
+
+  if scenario.script.events.any(event => event.change is :on(_, :drain)) {
+    rows.push(("drains finished", @drain_times.size))
+    rows.push(("longest finished drain, in ticks", @drain_times.max()))
+    rows.push(("workers still draining", @draining_since.size))
+  }
+
+  rows
 }

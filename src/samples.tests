@@ -37,7 +37,7 @@ fn random_events(edit rng: random.Rng, workers: Size, ticks: Tick) -> List<Event
 pub fn ample_lag(input_rate: Size, max_delay: Size) -> Size { input_rate * 4 * max_delay }
 
 // A run of `ticks` ticks, whose events stop at `calm_from`. It has a budget, and an ample lag.
-pub fn random_scenario(seed: Int, calm_from: Tick, ticks: Size) -> Scenario {
+fn random_scenario(seed: Int, calm_from: Tick, ticks: Size) -> Scenario {
   var rng = random.new(seed)
   workers = rng.between(1, 3)
   max_delay = rng.between(1, 4)
