@@ -58,6 +58,10 @@ spec fn Handover.keeps_to(self, max_lag: Size) -> Bool {
   @health is not :running or @lag <= max_lag
 }
 
+spec fn Handover.respects_drains(self, machines: [Machine]) -> Bool {
+  @health is not :running or machines.get(@to)?.standing == :staying
+}
+
 // What happened in one tick.
 pub data Step {
   at: Tick,
@@ -82,6 +86,9 @@ pub type Cluster {
   claim every method except [step] { @arrived() == (old self).arrived() }
   claim every id, each in @workers { each.id == id }
 
+  // A worker that has left owns no task.
+  claim every each in @partitions { @standing(each.owner) is not :left }
+
   // Every permit, in a worker's hands or on its way, is from the coordinator's one budget.
   claim @coordinator.budget.limit == @scenario.policy.budget and @coordinator.budget.now <= @now
   claim every each in @workers { each.is_paid_by(@coordinator.budget) }
@@ -95,6 +102,11 @@ pub type Cluster {
   claim every _, messages in @network.due {
     every message in messages { message.is_within(@arrived()) }
   }
+
+// A worker that has yet to join will start out staying.
+spec fn Cluster.standing(self, id: WorkerId) -> Standing {
+  @machines.get(id)?.standing else :staying
+}
 
 // Inputs arrive for all tasks at the same rate.
 spec fn Cluster.arrived(self) -> Size { @partitions.first()?.arrived else 0 }
@@ -144,6 +156,12 @@ pub fn Cluster.step(edit self) -> Step {
       or result.handovers.any(moved => moved.task == task)
   }
 
+  // A healthy task moves only to a staying worker.
+  claim every moved in result.handovers { moved.respects_drains(@machines) }
+
+  // A draining worker leaves as soon as it owns no task.
+  claim every id: WorkerId { not @is_done(id) }
+
   // The whole cluster never has more warm-up copies than its budget.
   claim if @warming_copies() returns copies { copies.size <= @scenario.policy.budget }
 
@@ -161,6 +179,8 @@ pub fn Cluster.step(edit self) -> Step {
   for edit each in @partitions { each.add_inputs(@scenario.input_rate) }
 
   for message in @network.deliver(@now) {
+    invariant every moved in step.handovers { moved.respects_drains(@machines) }
+
     if @is_connected(message) { @deliver(message, edit step) }
   }
 
@@ -169,12 +189,8 @@ pub fn Cluster.step(edit self) -> Step {
   }
 
   if @now % @scenario.policy.report_every == 0 { @run_round() }
-  step.leavers = @leavers()
-  for id in step.leavers {
-    @workers[id].shut_down()
-    @machines[id].standing = :left
-  }
-
+  prove every moved in step.handovers { moved.respects_drains(@machines) }
+  step.leavers = @see_off()
   @now += 1
   prove @coordinator.budget.now < @now
   step
@@ -231,6 +247,8 @@ fn Cluster.serve(edit self, request: Request, edit step: Step) {
     step.handovers.last() is some(moved)
       and step.handovers == (old step.handovers) + [moved]
       and moved.task == request.task
+      and moved.to == @partitions.get(request.task)?.owner
+      and moved.respects_drains(@machines)
       and moved.health == was.status(@scenario.policy, @now).health
       and request.ask is :fetch(_, _, some(bid))
       and moved.lag == was.changes.end() - bid.position
@@ -272,8 +290,35 @@ fn Cluster.run_round(edit self) {
   }
 }
 
-// The draining workers that own no task.
+// Stops the workers that have finished draining, and returns them.
+fn Cluster.see_off(edit self) -> List<WorkerId> {
+  claim @machines.size == (old @machines).size
+  claim every id: WorkerId { result.has(id) == (old self).is_done(id) }
+  claim every id: WorkerId {
+    @standing(id) == if result.has(id) { :left } else { (old self).standing(id) }
+  }
+
+  leavers = @leavers()
+  for at, id in leavers {
+    invariant every other: WorkerId {
+      @standing(other) == if leavers[..at].has(other) { :left } else { (old self).standing(other) }
+    }
+
+    @workers[id].shut_down()
+    @machines[id].standing = :left
+  }
+
+  leavers
+}
+
+// The worker is draining, and owns no task.
+spec fn Cluster.is_done(self, id: WorkerId) -> Bool {
+  @standing(id) is :draining and every each in @partitions { each.owner != id }
+}
+
 fn Cluster.leavers(self) -> List<WorkerId> {
+  claim every id: WorkerId { result.has(id) == @is_done(id) }
+
   if not @machines.any(machine => machine.standing is :draining) { return [] }
 
   counts = @task_counts()
@@ -336,6 +381,8 @@ pub fn Cluster.loads(self) -> List<Size?> {
 }
 
 fn Cluster.task_counts(self) -> List<Size> {
+  claim every id, count in result { count == @partitions.count(each => each.owner == id) }
+
   var counts: List<Size> = List.filled(@workers.size, 0)
   for each in @partitions { counts[each.owner] += 1 }
   counts

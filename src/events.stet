@@ -48,6 +48,15 @@ pub fn Machine.is_working(self) -> Bool { @is_running() and @is_connected }
 
 // Returns none if the action makes no sense, as with a restart of a machine that's up.
 pub fn Machine.after(self, action: Action) -> Machine? {
+  // A drain outlasts all else, and only an undrain brings back a worker that has left.
+  claim if result is some(next) {
+    next.standing == match action {
+      :drain => :draining
+      :undrain => :staying
+      else => @standing
+    }
+  }
+
   match action {
     :crash => if @is_up { Machine { ..self, is_up: false } } else { none }
     :wipe => Machine { ..self, is_up: false }

@@ -68,9 +68,11 @@ pub type Plan {
   }
 
 // Each task on a drained worker is one move from even.
-fn Plan.stranded(self) -> Size { @drained_loads.values().sum() }
+fn Plan.balance(self) -> Balance {
+  Balance.of(@loads.values(), stranded: @drained_loads.values().sum())
+}
 
-fn Plan.balance(self) -> Balance { Balance.of(@loads.values(), @stranded()) }
+spec fn Plan.stranded(self) -> Int { @drained_loads.values().sum() }
 
 spec fn tasks_bound_for(
   worker: WorkerId,
@@ -335,11 +337,19 @@ pub fn Plan.add(edit self, move: Move) {
     one_more_move(@runners, earlier, @moves, move, worker)
   }
 
+  prove every worker, load in @drained_loads {
+    load == tasks_bound_for(worker, @runners, @moves)
+  } by {
+    one_more_move(@runners, earlier, @moves, move, worker)
+  }
+
   proof givers_do_not_take(before, stranded)
   if @drained_loads.has(giver) {
+    prove @stranded() == stranded - 1
     prove is_placed(before, @loads.values(), to)
     proof gain_of_a_placement(before, @loads.values(), stranded, to)
   } else {
+    prove @stranded() == stranded and before[from] > giving_level(before, stranded)
     prove is_moved(before, @loads.values(), from, to)
     proof gain_of_a_move(before, @loads.values(), stranded, from, to)
   }

@@ -36,8 +36,8 @@ pub proof fn none_are_needed_just_when_even(loads: [Size], stranded: Size) {
 }
 
 // A move gains at most one, and does so just when it's from a giver to a taker.
-pub proof fn gain_of_a_move(before: [Size], after: [Size], stranded: Size, from: Int, to: Int) {
-  require is_moved(before, after, from, to)
+pub proof fn gain_of_a_move(before: [Size], after: [Size], stranded: Int, from: Int, to: Int) {
+  require stranded >= 0, is_moved(before, after, from, to)
 
   spec gain = distance(before, stranded) - distance(after, stranded)
   claim gain <= 1
@@ -61,12 +61,15 @@ pub proof fn gain_of_a_move(before: [Size], after: [Size], stranded: Size, from:
 }
 
 // So does placing a stranded task, just when it goes to a taker.
-pub proof fn gain_of_a_placement(before: [Size], after: [Size], stranded: Size, to: Int) {
+pub proof fn gain_of_a_placement(before: [Size], after: [Size], stranded: Int, to: Int) {
   require stranded > 0, is_placed(before, after, to)
 
   spec gain = distance(before, stranded) - distance(after, stranded - 1)
   claim gain <= 1
   claim (gain == 1) == (before[to] < taking_level(before, stranded))
+  claim if gain == 1 {
+    giving_level(after, stranded - 1) >= max(giving_level(before, stranded), after[to])
+  }
 
   low = low_share(before, stranded)
   high = high_share(before, stranded)
@@ -74,11 +77,12 @@ pub proof fn gain_of_a_placement(before: [Size], after: [Size], stranded: Size, 
   prove after.sum() == before.sum() + 1
   prove over(after, high) == over(before, high) + Int(before[to] >= high)
   prove under(after, low) == under(before, low) - Int(before[to] < low)
+  share_bounds(before, stranded)
 }
 
 // Until the load is even there is a taker, and a stranded task or a giver.
-pub proof fn some_move_gains(loads: [Size], stranded: Size) {
-  require loads.size > 0, distance(loads, stranded) > 0
+pub proof fn some_move_gains(loads: [Size], stranded: Int) {
+  require stranded >= 0, loads.size > 0, distance(loads, stranded) > 0
 
   claim any load in loads { load < taking_level(loads, stranded) }
   claim stranded > 0 or any load in loads { load > giving_level(loads, stranded) }
@@ -87,13 +91,14 @@ pub proof fn some_move_gains(loads: [Size], stranded: Size) {
 }
 
 // A giver has a task to give, and is never a taker too.
-pub proof fn givers_do_not_take(loads: [Size], stranded: Size) {
+pub proof fn givers_do_not_take(loads: [Size], stranded: Int) {
+  require stranded >= 0
   claim giving_level(loads, stranded) >= 0
   claim taking_level(loads, stranded) <= giving_level(loads, stranded) + 1
 }
 
-proof fn share_bounds(loads: [Size], stranded: Size) {
-  require loads.size > 0
+proof fn share_bounds(loads: [Size], stranded: Int) {
+  require stranded >= 0, loads.size > 0
 
   spec low = low_share(loads, stranded)
   spec high = high_share(loads, stranded)
