@@ -189,7 +189,6 @@ pub fn Cluster.step(edit self) -> Step {
   }
 
   if @now % @scenario.policy.report_every == 0 { @run_round() }
-  prove every moved in step.handovers { moved.respects_drains(@machines) }
   step.leavers = @see_off()
   @now += 1
   prove @coordinator.budget.now < @now

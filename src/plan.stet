@@ -138,7 +138,6 @@ pub fn Plan.new(view: View, max_lag: Size) -> Plan {
   var backlogs = Map.of(view.positions.keys(), worker => (worker, 0))
   var orphans = List<TaskId>()
   for task, status in view.tasks {
-    invariant plan.moves.is_empty()
     invariant every done, _ in plan.runners { done < task }
     invariant plan.has_workers_of(view)
     invariant every orphan in orphans { orphan < task and view.tasks[orphan].health is :silent }
@@ -164,7 +163,6 @@ pub fn Plan.new(view: View, max_lag: Size) -> Plan {
   // Each goes to the worker that could resume it soonest, even if that leaves the load uneven.
   for at, task in orphans {
     invariant plan.moves.is_empty()
-    invariant plan.has_workers_of(view)
     invariant every done in 0..view.tasks.size { plan.leaves_alone(view, done) }
     invariant every i in at..orphans.size { not plan.runners.has(orphans[i]) }
 

@@ -71,6 +71,7 @@ pub proof fn gain_of_a_placement(before: [Size], after: [Size], stranded: Int, t
     giving_level(after, stranded - 1) >= max(giving_level(before, stranded), after[to])
   }
 
+  // The shares stay as they were, and only the one worker's excess or shortfall changes.
   low = low_share(before, stranded)
   high = high_share(before, stranded)
   prove after == before.with_item_at(to, after[to])
