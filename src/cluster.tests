@@ -366,3 +366,28 @@ test "the load becomes even on a network that stays bad" (seed: Int, loss: Loss)
     calm = if watcher.cluster.is_even() and watcher.cluster.is_all_running() { calm + 1 } else { 0 }
   }
 }
+
+type Leaving = Int where 1 <= it <= 3
+
+test "drains move the drained workers' tasks once each, and no others" (
+  seed: Int,
+  delay: Delay,
+  leaving: Leaving,
+) {
+  set_time_limit(120s)
+  events: List<Event> = List.filled_by(leaving, id => Event { at: 30, change: :on(id, :drain) })
+  var scenario = Scenario {
+    ..scenario_of(""),
+    script: Script.new(5, 1000, events),
+    tasks: 10,
+    history: 100,
+    seed,
+  }
+
+  scenario.faults.duplicates = 30
+  scenario.policy = Policy { max_lag: ample_lag(1, delay), report_every: 2, max_delay: delay }
+  if each(false, true) { scenario.policy = scenario.policy.without_warming() }
+  watcher = settle(scenario)
+  expect watcher.handovers.size == 2 * leaving
+  expect watcher.handovers.all(moved => moved.from < leaving)
+}

@@ -22,3 +22,13 @@ do
   timeout "$limit" "$PROGRAM" $size --budget 50000 $events > out ||
     { echo "failed: $events took over $limit seconds"; exit 1; }
 done
+
+# Draining 1,000 workers of 2,000 takes about as long as adding them.
+size="--tasks 20000 --history 10 --input-rate 0 --ticks 200 --budget 5000 -q"
+start=$(date +%s)
+"$PROGRAM" $size --workers 1000 $(seq 1000 | sed 's/.*/join@0/') > out
+limit=$((4 * ($(date +%s) - start + 1)))
+timeout "$limit" "$PROGRAM" $size --workers 2000 $(seq 1000 | sed 's/.*/drain:&@0/') > out ||
+  { echo "failed: 1,000 drains took over $limit seconds"; exit 1; }
+grep '^drains finished  *1,000  *1,000$' out
+grep '^moves of healthy tasks  *10,000  *10,000$' out

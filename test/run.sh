@@ -40,3 +40,11 @@ check "$(large 2 | cksum)" != "$(cksum < out)"
 check "$(measure 'moves of healthy tasks')" -eq 1600
 check "$(measure 'most warm-up copies at once')" -eq 50
 check "$(measure 'longest outage, in ticks')" -le 6
+
+# The same the other way: workers 0 to 99 of 300 drain, and only their 17 tasks each are moved.
+"$PROGRAM" --workers 300 --tasks 5000 --history 1000 --input-rate 1 --ticks 2000 --budget 50 -q \
+  $(for id in $(seq 0 99); do echo "drain:$id@0"; done) > out
+check "$(measure 'drains finished')" -eq 100
+check "$(measure 'moves of healthy tasks')" -eq 1700
+check "$(measure 'most warm-up copies at once')" -eq 50
+check "$(measure 'longest outage, in ticks')" -le 6
