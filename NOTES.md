@@ -1,6 +1,13 @@
 # Notes
 
 ## Open questions about the spec
+- **May runs with no drain change, so that rule 6 always holds?** A few runs move tasks round in a
+  circle for ever, and did so before there were drains: `--workers 1 --tasks 15 --history 100
+  --max-lag 1000 --budget 15 --report-every 6 join@0 join@1`. The coordinator drops moves that no
+  longer seem to help, though their bids have already won, and plans others from the old report. It
+  takes several moves that need no warming, so it's mostly seen under "move at once" (about 1 random
+  run in 3,000). Counting such moves until the log has reported on them should end it, but would
+  change ordinary runs too, which have to print as they did.
 - **Should the last working worker be able to leave while tasks are down?** Here it does, as soon as
   it owns nothing, since a task isn't its own until it has won it. The tasks then stay down until a
   restart, an undrain or a join (`--workers 1 join@0 crash:0@5 drain:1@6`). Making it wait would
@@ -55,6 +62,8 @@
   replay are equal, a staying worker wins.
 - At the end of the first tick in which a draining worker owns no task, it saves all its copies and
   stops, even if it's already stopped or cut off. The coordinator and the log server know at once.
+- As with any worker, a draining one's tasks aren't moved toward even load while the coordinator
+  hasn't heard from it within the timeout.
 - Leaving sets off no extra moves. Until the log's reports show that a leaver's tasks have moved, the
   coordinator counts them as a draining worker's, with their moves still under way.
 - Undrain calls off an unfinished drain, which then counts as neither finished nor still draining. A

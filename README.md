@@ -11,6 +11,7 @@ run of the same events in which tasks move at once.
     tmp/main                                     # a fourth worker joins three busy ones
     tmp/main crash:1@50 restart:1@120            # a worker comes back, with its disk
     tmp/main wipe:1@50 restart:1@120 --ticks 800 # the same, without its disk
+    tmp/main drain:2@0                           # a worker hands on its tasks, and leaves
     tmp/main join@0 join@0 --budget 1 --loss 20 --ticks 900
     tmp/main --help                              # sizes, rates, the allowed lag and the network
 
@@ -29,6 +30,12 @@ The first run prints what happened and a table of progress, and then a summary t
 | `wipe:WORKER@TICK` | The worker stops, if it was up, and its disk is lost. |
 | `restart:WORKER@TICK` | A stopped worker starts again. |
 | `cut:WORKER@TICK`, `heal:WORKER@TICK` | The worker is cut off from the network, or put back. |
+| `drain:WORKER@TICK` | The worker hands on its tasks by warm-ups. When it owns none, it saves its copies and leaves. |
+| `undrain:WORKER@TICK` | The drain is called off, or a worker that has left starts again from its disk. |
+
+The progress table shows a draining worker's load as `(4)`, and `-` for a worker that is stopped, is
+cut off or has left. With a drain, the summary also says how many drains finished, how long the
+longest took, and how many workers are still draining.
 
 The same options always give the same run. The exit code is 2 for a wrong command line, and 3 if the
 output can't be written. The change logs stay in memory, at about 25 bytes a record. A run with 300
@@ -48,6 +55,9 @@ Three kinds of node exchange messages, which may be late, lost, repeated or out 
 - **The log server** (src/partition.stet) decides each bid from the real lag, and from then on
   refuses the old owner's commits.
 
+The coordinator and the log server know at once who is draining or has left. The coordinator moves
+tasks off those workers first, and the log server refuses the bids that they mustn't win.
+
 src/cluster.stet joins them up, and src/observer.stet takes the measurements.
 
 ## What's proved
@@ -63,14 +73,18 @@ run never stops with a panic, or that a worker gets anything done. Those are onl
   reached.
 - A task that the log holds to be healthy moves only for a bid within the allowed lag, measured as
   the bid arrives.
+- A task that the log holds to be healthy never moves to a draining worker, and a worker that has
+  left owns no task.
+- After every tick, each worker that is still draining owns a task.
 - A change log holds only inputs that have arrived.
 
 **Of the log server and of a worker's copy, each by itself**
 - A task is healthy from its owner's commit until the timeout passes, the owner fetches or the task
   moves. A new owner counts as rebuilding, and is timed from its bid. If that took no longer than
   `--delay`, the owner isn't taken for dead within the next three round trips.
-- The log accepts any bid within the allowed lag that isn't out of date. A bid says how far its copy
-  had really replayed when it was sent. NOTES.md has the case of a crash just after that.
+- The log accepts any bid within the allowed lag that isn't out of date, unless it's from a worker
+  that has left, or from a draining one for a healthy task. A bid says how far its copy had really
+  replayed when it was sent. NOTES.md has the case of a crash just after that.
 - The log's reply gives the true owner and end, as they are when it's sent. A copy believes only the
   reply to its open request, and forgets it in a crash.
 - A copy resumes only when the log's last reply named it the owner, and it has replayed all that the
@@ -81,9 +95,10 @@ run never stops with a panic, or that a worker gets anything done. Those are onl
 
 **Of the planning** (src/proofs/)
 - For any loads, the count of moves from even is the fewest that would do. It's 0 just when the load
-  is even, no move lowers it by more than one, and some move lowers it if any worker is working.
-- Each move that a plan adds toward even load lowers that count by one. If the load is uneven, and
-  the plan has so far left every task with its owner, the planner finds such a move.
+  is even, no move lowers it by more than one, and some move lowers it if a staying worker is working.
+- Each move that a plan adds toward even load lowers that count by one, where each task on a draining
+  worker counts as a move. If the load is uneven, a staying worker seems alive, and the plan has so
+  far left every task with its owner, the planner finds such a move.
 - Those are the loads that the coordinator expects from its late reports. That the real cluster
   follows the plan is only tested.
 
@@ -94,17 +109,22 @@ for each running task at the end. A failed check stops the program.
 
 ## What's only tested
 
-- That every task runs again, and the load becomes even, once faults stop. Random clusters get joins,
-  crashes, lost disks, cuts and bad networks, and are checked from outside at every tick.
+- That every task runs again, every drain finishes and the load becomes even, once faults stop.
+  Random clusters get joins, crashes, lost disks, cuts and bad networks, with and without drains, and
+  are checked from outside at every tick. A few runs are known never to become even (see NOTES.md).
+- That a worker is draining just when the events say so, that one which has left has saved its
+  copies and does nothing more, and that its leaving sets off no extra moves.
 - That a task which resumes has replayed all that the log holds at that very tick.
 - That tasks also recover with a budget of 0, or a lag too tight to meet, and that the load becomes
   even for a spell on a network that keeps losing up to 30% of messages.
 - That a task which is really running counts as healthy, on a network that loses nothing and with no
   worker just back from a cut, and that no message takes longer than `--delay`.
-- Which copy is warmed or takes over after a crash, and the reuse of disks.
+- Which copy is warmed or takes over after a crash, that moves off a draining worker come first, and
+  the reuse of disks.
 - The printed numbers. On random runs of up to 7 tasks, both columns of the summary, the progress
-  table and the lines for moves and resumes are compared with a second count (src/recount.tests).
-  That count shares the nodes with the command, and believes each copy about its role. The lines for
-  warm-ups are compared with what the copies did.
-- That a run of 50,000 tasks takes at most a few times as long when workers join or fail.
+  table and the lines for moves, leavers and resumes are compared with a second count
+  (src/recount.tests). That count shares the nodes with the command, and believes each copy about its
+  role. The lines for warm-ups are compared with what the copies did.
+- That a run of 50,000 tasks takes at most a few times as long when workers join or fail, and
+  that 1,000 drains take at most a few times as long as 1,000 joins.
 - The command line and the layout of the output.
