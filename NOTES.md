@@ -1,31 +1,33 @@
 # Notes
 
 ## Open questions about the spec
-- **May runs with no drain change, so that rule 6 always holds?** A few runs move tasks round in a
-  circle for ever, and did so before there were drains: `--workers 1 --tasks 15 --history 100
-  --max-lag 1000 --budget 15 --report-every 6 join@0 join@1`. The coordinator drops moves that no
-  longer seem to help, though their bids have already won, and plans others from the old report. It
-  takes several moves that need no warming, so it's mostly seen under "move at once" (about 1 random
-  run in 3,000). Counting such moves until the log has reported on them should end it, but would
-  change ordinary runs too, which have to print as they did.
-- **Should the last working worker be able to leave while tasks are down?** Here it does, as soon as
-  it owns nothing, since a task isn't its own until it has won it. The tasks then stay down until a
-  restart, an undrain or a join (`--workers 1 join@0 crash:0@5 drain:1@6`). Making it wait would
-  save them, but a drain could then be held up by another worker's crash.
+- **May the coordinator know of a lower budget ahead of time?** Here it does, as from a timetable. An
+  order to stop can be late or lost, so that's how rule 3 holds from the event's very tick: the
+  permits that wouldn't fit are issued to end then. Nothing that's printed for an earlier tick
+  changes. If a change has to come unannounced, rule 3 would have to allow the old budget for two
+  report intervals and one delay more.
 
 ## Rules that must always hold
 1. A healthy task moves only to a copy within the allowed lag.
 2. A task resumes, after a move or a crash, only when its owner has replayed the whole change log.
-3. There are never more warm-up copies than the budget, however late the orders arrive.
+3. There are never more warm-up copies than that tick's budget, however late the orders arrive.
 4. Totals after any move or crash equal those from processing each input once.
 5. Only a task's one owner can add to its change log.
 6. Once the faults stop, every task runs again, the load becomes even and every drain finishes, if a
-   staying worker is working, there is a budget and a copy can get within the allowed lag. Without
-   those, every task still runs again, if any worker is working.
+   staying worker is working, the budget stays above 0 and a copy can get within the allowed lag.
+   Without those, every task still runs again, if any worker is working.
 7. A change log holds only inputs that have arrived.
 8. A worker that has left owns no task, however late or often its messages arrive.
 9. A healthy task never moves to a draining worker, and a drain never stretches the allowed lag or
    the budget.
+10. A task that is down never waits for the budget, whatever it has been changed to.
+
+**A known fault, which is left for its own ticket.** A few runs break rule 6, by moving tasks round
+in a circle for ever: `--workers 1 --tasks 15 --history 100 --max-lag 1000 --budget 15
+--report-every 6 join@0 join@1`. The coordinator drops moves that no longer seem to help, though their
+bids have already won, and plans others from the old report. It takes several moves that need no
+warming, so it's mostly seen under "move at once" (about 1 random run in 3,000). Counting such moves
+until the log has reported on them should end it. The fix may change runs with no drain.
 
 ## Other rules
 ### Settled by the owner
@@ -48,6 +50,23 @@
   which its worker doesn't believe it owns. A task that is down never waits for the budget.
 - **What is even load?** Every task weighs the same, and the numbers of tasks on any two working,
   staying workers differ by at most one. Each task on a draining worker is one move from even.
+- **May the last working worker leave while tasks are down?** Yes, as soon as it owns nothing, since
+  a task isn't its own until it has won it. The tasks then stay down until a restart, an undrain or a
+  join (`--workers 1 join@0 crash:0@5 drain:1@6`).
+
+### Changing the budget
+- `budget:N@TICK` sets the budget from that tick until the next such event. N has the range of
+  `--budget`, and may repeat the present budget. Of several at one tick, the last stands, and the
+  others do nothing but appear in the story.
+- The extra slots of a higher budget are first used in the coordinator's round at or after that tick.
+- A lower budget's slots go to the warm-ups that were chosen first. The others stop at that tick, keep
+  what they have replayed, and wait for a slot like any other move.
+- A warm-up that ended just before then still holds its slot for the usual time, since the
+  coordinator can't be sure that it has stopped. So rule 3 can make a later one wait, though the
+  budget seems to have room for it.
+- A copy that was already told to bid may still win its task, even under `budget:0`, until newer
+  orders reach it. It replays nothing more unless it wins.
+- The heading gives the starting budget, and "move at once" ignores these events.
 
 ### Draining
 - A worker is draining from its drain until it leaves or is undrained. One that isn't drained is
