@@ -8,6 +8,7 @@ import ./network { Faults, Network }
 import ./partition { Health, Partition, Reply, Request }
 import ./policy { Policy, Standing, Tick, WorkerId }
 import ./replica { Replica }
+import ./timetable { Timetable }
 import ./totals { Totals }
 import ./worker { LagReport, Orders, Worker }
 
@@ -90,7 +91,10 @@ pub type Cluster {
   claim every each in @partitions { @standing(each.owner) is not :left }
 
   // Every permit, in a worker's hands or on its way, is from the coordinator's one budget.
-  claim @coordinator.budget.limit == @scenario.policy.budget and @coordinator.budget.now <= @now
+  claim every tick: Tick {
+    @coordinator.budget.timetable.limit_at(tick) == @scenario.policy.budget
+  }
+  claim @coordinator.budget.now <= @now
   claim every each in @workers { each.is_paid_by(@coordinator.budget) }
   claim every _, messages in @network.due {
     every message in messages { message.is_paid_by(@coordinator.budget) }
@@ -140,7 +144,7 @@ pub fn Cluster.new(scenario: Scenario) -> Cluster {
     partitions,
     workers: List.filled_by(count, id => Worker.new(id, replicas[id])),
     machines: List.filled(count, Machine {}),
-    coordinator: Coordinator.new(scenario.policy),
+    coordinator: Coordinator.new(Timetable.new(scenario.policy.budget)),
     network: Network<Message>.new(scenario.seed, scenario.policy.max_delay, scenario.faults),
   }
 }

@@ -6,6 +6,7 @@ import ./partition { Status }
 import ./plan { Move, Plan, View }
 import ./policy { Policy, Standing, Tick, WorkerId }
 import ./replica { Order }
+import ./timetable { Timetable }
 import ./worker { LagReport, Orders }
 
 // The log server's report, which has the status of every task.
@@ -21,10 +22,10 @@ pub type Coordinator {
   claim every method { @budget.continues(old @budget) }
   claim every method except [round, plan_moves] { @budget.now == old @budget.now }
 
-pub fn Coordinator.new(policy: Policy) -> Coordinator {
-  claim result.budget.limit == policy.budget and result.budget.now == 0
+pub fn Coordinator.new(timetable: Timetable) -> Coordinator {
+  claim result.budget.timetable == timetable and result.budget.now == 0
 
-  Coordinator { budget: Budget.new(policy.budget) }
+  Coordinator { budget: Budget.new(timetable) }
 }
 
 pub fn Coordinator.read_log_report(edit self, take report: LogReport) {
@@ -80,6 +81,7 @@ fn Coordinator.view(self, drained: Map<WorkerId, Standing>, policy: Policy, now:
 }
 
 // Carries on with the moves that are still useful, and then starts more while the budget lasts.
+// They ask for permits in the order that they were chosen, so a lower budget goes to the earliest.
 fn Coordinator.plan_moves(
   edit self,
   edit plan: Plan,
@@ -93,8 +95,9 @@ fn Coordinator.plan_moves(
   @budget.advance(now)
   var permits = Map<TaskId, Permit>()
   for move in copy @moves {
-    if plan.is_useful(view, move) {
-      permits[move.task] = @permit(move, policy) else panic("a permit outlasts a round")
+    // A move that has lost its slot to a lower budget is a candidate like any other.
+    if @budget.holds(slot_of(move)) and plan.is_useful(view, move) {
+      permits[move.task] = @permit(move, policy) else panic("the move has a slot")
       plan.add(move)
     }
   }
@@ -113,5 +116,7 @@ fn Coordinator.plan_moves(
 // one would keep its slot from the next warm-up for longer.
 fn Coordinator.permit(edit self, move: Move, policy: Policy) -> Permit? {
   ticks = 2 * policy.report_every + policy.max_delay
-  @budget.permit(Slot { task: move.task, worker: move.to }, ticks)
+  @budget.permit(slot_of(move), ticks)
 }
+
+fn slot_of(move: Move) -> Slot { Slot { task: move.task, worker: move.to } }

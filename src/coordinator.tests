@@ -1,10 +1,10 @@
 import ./partition { Health }
 
-const rules = Policy { max_lag: 10, budget: 1 }
+const rules = Policy { max_lag: 10 }
 
 // Worker 0 has four tasks of 100 records each, and worker 1 is new.
 type Bench {
-  coordinator: Coordinator = Coordinator.new(rules),
+  coordinator: Coordinator = Coordinator.new(Timetable.new(1)),
   tasks: List<Status>,
   newcomer: Map<TaskId, Size>? = some(Map()),  // This is none while it's down.
   drained: Map<WorkerId, Standing> = Map(),
@@ -55,6 +55,34 @@ test "the next warm-up waits until the last one's permit has expired" {
   expect bench.round() == "bid 0, warm 1"
 }
 
+fn Bench.with_budget(first: Size, changes: [(Tick, Size)]) -> Bench {
+  var timetable = Timetable.new(first)
+  for (at, limit) in changes { timetable.set_from(at, limit) }
+  Bench { ..Bench.new(), coordinator: Coordinator.new(timetable) }
+}
+
+test "a higher budget is first used in the round at or after its tick" {
+  var bench = Bench.with_budget(1, [(each(6..=10), 2)])
+  expect bench.round() == "warm 0"
+  expect bench.round() == "warm 0, warm 1"
+}
+
+test "under a lower budget the first choice goes on, even if another copy is further on" {
+  var bench = Bench.with_budget(2, [(each(11..=15), 1)])
+  bench.newcomer = Map.of_pairs([(3, 10)])
+  expect bench.round() == "warm 3, warm 0"
+  bench.newcomer = Map.of_pairs([(3, 10), (0, 80)])
+  expect bench.round() == "warm 3, warm 0"
+  expect bench.round() == "warm 3"
+}
+
+test "a move that has lost its slot competes for the next like any other" {
+  var bench = Bench.with_budget(1, [(7, 0), (each(8..=10), 1)])
+  expect bench.round() == "warm 0"
+  bench.newcomer = Map.of_pairs([(0, 10), (2, 50)])
+  expect bench.round() == "warm 2"
+}
+
 test "a worker's warm-up is called off as soon as it drains" {
   var bench = Bench.new()
   expect bench.round() == "warm 0"
@@ -81,14 +109,14 @@ test "a report that was overtaken is ignored" {
 }
 
 test "it gives no orders before the log has reported" {
-  var coordinator = Coordinator.new(rules)
+  var coordinator = Coordinator.new(Timetable.new(1))
   coordinator.read_lag_report(LagReport { worker: 0, sent_at: 0, positions: Map() })
   expect coordinator.round(Map(), rules, 5).is_empty()
 }
 
 // Worker 0 has two tasks, worker 1 is draining and has a third, and worker 2 is new.
 fn drain_bench() -> Coordinator {
-  var coordinator = Coordinator.new(Policy { ..rules, budget: 9 })
+  var coordinator = Coordinator.new(Timetable.new(9))
   tasks = [0, 0, 1].map(owner => Status { owner, epoch: 0, health: :running, end: 9, arrived: 9 })
   coordinator.read_log_report(LogReport { sent_at: 0, tasks })
   coordinator.read_lag_report(LagReport { worker: 1, sent_at: 0, positions: Map() })

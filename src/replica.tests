@@ -1,4 +1,5 @@
 import ./partition { Partition }
+import ./timetable { Timetable }
 
 const rules = Policy { max_lag: 10, replay_rate: 5 }
 
@@ -20,7 +21,7 @@ fn exchange(edit replica: Replica, edit log: Partition, now: Tick) {
 }
 
 fn permit_until(until: Tick) -> Permit? {
-  var budget = Budget.new(1)
+  var budget = Budget.new(Timetable.new(1))
   budget.permit(Slot { task: 0, worker: 1 }, until)
 }
 

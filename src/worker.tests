@@ -1,10 +1,11 @@
 import ./budget { Slot }
 import ./partition { Partition }
+import ./timetable { Timetable }
 
 const rules = Policy { replay_rate: 10, report_every: 1, checkpoint_every: 4 }
 
 fn warm(task: TaskId) -> (TaskId, Order) {
-  var budget = Budget.new(1)
+  var budget = Budget.new(Timetable.new(1))
   (task, Order { permit: budget.permit(Slot { task, worker: 1 }, 99) })
 }
 
