@@ -22,6 +22,37 @@ pub data Scenario {
   seed: Int = 1,
 }
 
+// The run to compare with, which has no budget for an event to change.
+pub fn Scenario.without_warming(self) -> Scenario {
+  Scenario { ..self, script: @script.without_budgets(), policy: @policy.without_warming() }
+}
+
+// The budget that the last such event up to this tick gave, or else the one at the start.
+spec fn budget_at(first: Size, events: [Event], tick: Int) -> Size {
+  last = events.last() else return first
+  if last.change is :budget(limit) and last.at <= tick { return limit }
+  budget_at(first, events[..events.size - 1], tick)
+}
+
+spec fn Scenario.budget_at(self, tick: Int) -> Size {
+  budget_at(@policy.budget, @script.events, tick)
+}
+
+fn Scenario.timetable(self) -> Timetable {
+  claim every tick: Tick { result.limit_at(tick) == @budget_at(tick) }
+
+  var timetable = Timetable.new(@policy.budget)
+  for done, event in @script.events {
+    invariant every tick: Tick {
+      timetable.limit_at(tick) == budget_at(@policy.budget, @script.events[..done], tick)
+    }
+
+    if event.change is :budget(limit) { timetable.set_from(event.at, limit) }
+  }
+
+  timetable
+}
+
 pub type Message =
   | request(Request)
   | reply(to: WorkerId, Reply)
@@ -92,7 +123,7 @@ pub type Cluster {
 
   // Every permit, in a worker's hands or on its way, is from the coordinator's one budget.
   claim every tick: Tick {
-    @coordinator.budget.timetable.limit_at(tick) == @scenario.policy.budget
+    @coordinator.budget.timetable.limit_at(tick) == @scenario.budget_at(tick)
   }
   claim @coordinator.budget.now <= @now
   claim every each in @workers { each.is_paid_by(@coordinator.budget) }
@@ -144,7 +175,7 @@ pub fn Cluster.new(scenario: Scenario) -> Cluster {
     partitions,
     workers: List.filled_by(count, id => Worker.new(id, replicas[id])),
     machines: List.filled(count, Machine {}),
-    coordinator: Coordinator.new(Timetable.new(scenario.policy.budget)),
+    coordinator: Coordinator.new(scenario.timetable()),
     network: Network<Message>.new(scenario.seed, scenario.policy.max_delay, scenario.faults),
   }
 }
@@ -166,8 +197,8 @@ pub fn Cluster.step(edit self) -> Step {
   // A draining worker leaves as soon as it owns no task.
   claim every id: WorkerId { not @is_done(id) }
 
-  // The whole cluster never has more warm-up copies than its budget.
-  claim if @warming_copies() returns copies { copies.size <= @scenario.policy.budget }
+  // The whole cluster never has more warm-up copies than that tick's budget.
+  claim if @warming_copies() returns copies { copies.size <= @scenario.budget_at(old @now) }
 
   // Copies check their permits against the same tick that they are counted at.
   claim before Replica.replay(_, _, tick) { tick == old @now }
@@ -213,6 +244,7 @@ fn Cluster.apply(edit self, event: Event) {
         :restart | :cut | :heal | :drain | :undrain => {}
       }
     }
+    :budget(_) => {}  // The coordinator has it in its timetable.
   }
 }
 
@@ -349,7 +381,7 @@ pub fn Cluster.running_copy(self, task: TaskId) -> read Replica? {
 // The copies that their workers were warming in the last tick, whatever the coordinator believes.
 pub fn Cluster.warming_copies(self) -> List<(TaskId, WorkerId)> {
   require @now > 0
-  claim if @coordinator.budget.now < @now { result.size <= @scenario.policy.budget }
+  claim if @coordinator.budget.now < @now { result.size <= @scenario.budget_at(@now - 1) }
 
   // It misses none.
   claim every id, each in @workers {
@@ -370,7 +402,7 @@ pub fn Cluster.warming_copies(self) -> List<(TaskId, WorkerId)> {
     }
   }
 
-  prove if @coordinator.budget.now < @now { found.size <= @scenario.policy.budget } by {
+  prove if @coordinator.budget.now < @now { found.size <= @scenario.budget_at(@now - 1) } by {
     permits_are_limited(@coordinator.budget, found, @now - 1)
   }
 

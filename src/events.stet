@@ -1,5 +1,6 @@
-// What happens to the workers' machines during a run, written as in `join@50` or `crash:2@300`.
-import ./policy { Standing, Tick, WorkerId }
+// What happens to the workers' machines or to the budget during a run, written as in `join@50`,
+// `crash:2@300` or `budget:0@400`.
+import ./policy { Count, Standing, Tick, WorkerId }
 
 pub table Action | story: Str {
   crash          | "crashes"
@@ -11,7 +12,7 @@ pub table Action | story: Str {
   undrain        | "is back in service"
 }
 
-pub type Change = join | on(worker: WorkerId, action: Action)
+pub type Change = join | on(worker: WorkerId, action: Action) | budget(Count)
 pub data Event { at: Tick, change: Change }
 
 pub Event is Shown {
@@ -19,21 +20,24 @@ pub Event is Shown {
     match @change {
       :join => "join@{@at}"
       :on(worker, action) => "{action.name}:{worker}@{@at}"
+      :budget(limit) => "budget:{limit}@{@at}"
     }
   }
 }
 
 pub Event is FromText {
-  misfit =
-    "must be join@TICK, or crash, wipe, restart, cut, heal, drain or undrain and then :WORKER@TICK"
+  misfit = "must be join@TICK, budget:N@TICK (N is 0 to 10000000), or crash, wipe, restart, cut, heal, drain or undrain and then :WORKER@TICK"
 
   fn read(text: Str) -> Event? {
     (what, tick) = text.cut('@')
     at = try read_size(try tick)
     if what == "join" { return Event { at, change: :join } }
 
-    (name, worker) = what.cut(':')
-    Event { at, change: :on(try read_size(try worker), try Action.from_name(name)) }
+    (name, digits) = what.cut(':')
+    number = try read_size(try digits)
+    if name == "budget" { return Event { at, change: :budget(try Count.of(number)) } }
+
+    Event { at, change: :on(number, try Action.from_name(name)) }
   }
 }
 
@@ -82,8 +86,15 @@ pub type Script {
   pub readonly ticks: Size,
   pub readonly events: List<Event>,
 }
+  claim every j in 0..@events.size {
+    every i in 0..j { @events[i].at <= @events[j].at }
+  }
 
 pub fn Script.has_drain(self) -> Bool { @events.any(event => event.change is :on(_, :drain)) }
+
+pub fn Script.without_budgets(self) -> Script {
+  Script { ..self, events: @events.filter(event => event.change is not :budget(_)) }
+}
 
 // Events at the same tick keep the order that they're given in.
 pub fn Script.new(workers: Size, ticks: Size, events: [Event]) -> Script {
@@ -97,6 +108,7 @@ pub fn Script.new(workers: Size, ticks: Size, events: [Event]) -> Script {
         machine = machines.get(worker) else fail BadEvent { event, reason: :no_such_worker }
         machines[worker] = machine.after(action) else fail BadEvent { event, reason: :no_effect }
       }
+      :budget(_) => {}
     }
   }
 

@@ -10,6 +10,13 @@ test "other text isn't an event" {
   expect Event.read("join@99999999999999999999") is none
 }
 
+test "a budget has the range of --budget" {
+  limit: Count = each(0, 10_000_000)
+  expect Event.read("budget:{limit}@5") == Event { at: 5, change: :budget(limit) }
+  text = each("budget:10000001@5", "budget:-1@5", "budget:@5", "budget@5", "budget:x@5", "budget:1")
+  expect Event.read(text) is none
+}
+
 test "events are put in order of their ticks, and otherwise stay as given" {
   script = script_of("restart:2@9 join@3 crash:2@3 wipe:2@5")
   expect script.events.map(event => "{event}").join(" ") == "join@3 crash:2@3 wipe:2@5 restart:2@9"

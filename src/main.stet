@@ -13,8 +13,8 @@ const usual = Policy {}
 
 // Simulates stream workers that warm a copy of a task before they move it.
 data Options {
-  // join@TICK, or crash, wipe, restart, cut, heal, drain or undrain and then :WORKER@TICK (default:
-  // join@0)
+  // join@TICK, budget:N@TICK, or crash, wipe, restart, cut, heal, drain or undrain and then
+  // :WORKER@TICK (default: join@0)
   events: List<Event>,
   workers: Positive = 3,  // workers at the start, numbered from 0
   tasks: Positive = 12,  // tasks to share among them
@@ -23,7 +23,7 @@ data Options {
   input_rate: Count = 10,  // new inputs for each task in a tick
   replay_rate: Positive = usual.replay_rate,  // records that a worker can replay in a tick
   max_lag: Count = usual.max_lag,  // records that a copy may be behind when a healthy task moves
-  budget: Count = usual.budget,  // warm-up copies at once
+  budget: Count = usual.budget,  // warm-up copies at once, until a budget event
   report_every: Positive = usual.report_every,  // ticks between lag reports, and between orders
   checkpoint_every: Positive = usual.checkpoint_every,  // ticks between saves to a worker's disk
   delay: Positive = usual.max_delay,  // most ticks that a message takes
@@ -62,7 +62,7 @@ fn main() -> u8 {
   }
 
   outcome = observer.run(scenario)
-  cold = observer.run(Scenario { ..scenario, policy: scenario.policy.without_warming() })
+  cold = observer.run(scenario.without_warming())
   var sections: List<Text> = [report.heading(scenario)]
   if not options.quiet { sections.push(report.story(outcome)) }
   sections.push(report.progress(outcome.samples))

@@ -88,9 +88,16 @@ test "leavers are listed by number, straight after the tick's moves" with scenar
   })
 }
 
-test "--help lists drain and undrain" with scenarios {
+test "--help lists drain, undrain and budget events" with scenarios {
   with_tool(() => {
-    expect run_command("--help").stdout.contains("drain or undrain")
+    expect run_command("--help").stdout.contains(each("drain or undrain", "budget:N@TICK"))
+  })
+}
+
+test "a budget event is listed, and leaves out the default join" with scenarios {
+  with_tool(() => {
+    output = run_command("{small} --ticks 24 budget:1000@3").stdout
+    expect rows_of(output.split_text("\n\n").list()[1]) == ["3 the budget becomes 1,000"]
   })
 }
 
@@ -120,6 +127,8 @@ test "two warm-ups of one task aren't listed again at every tick" with scenarios
   })
 }
 
+const not_an_event = "EVENT must be join@TICK, budget:N@TICK (N is 0 to 10000000), or crash, wipe, restart, cut, heal, drain or undrain and then :WORKER@TICK (see --help)"
+
 test "a wrong command line exits with 2, and says why" with scenarios {
   (arguments, message) = each(
     ("--tasks 0", "--tasks must be 1 to 10000000 (see --help)"),
@@ -132,10 +141,9 @@ test "a wrong command line exits with 2, and says why" with scenarios {
     ),
     ("undrain:0@1", "undrain:0@1: the worker is already in that state"),
     ("heal:0@1", "heal:0@1: the worker is already in that state"),
-    (
-      "melt:0@1",
-      "EVENT must be join@TICK, or crash, wipe, restart, cut, heal, drain or undrain and then :WORKER@TICK (see --help)",
-    ),
+    ("melt:0@1", not_an_event),
+    ("join@0 budget:10000001@5", not_an_event),
+    ("join@0 budget:1@600", "budget:1@600: the run has ended by then"),
   )
 
   with_tool(() => {

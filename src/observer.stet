@@ -11,6 +11,7 @@ const sample_count = 12
 pub type Happening =
   | joins(WorkerId)
   | suffers(WorkerId, Action)
+  | budget_becomes(Size)
   | warms(task: TaskId, worker: WorkerId, lag: Size)
   | moves(Handover)
   | leaves(worker: WorkerId, after: Size)
@@ -54,6 +55,7 @@ type Watch {
 
 type Observer {
   outcome: Outcome = Outcome {},
+  budget: Size,
   watches: List<Watch>,
   // For each worker, when it last warmed each task. Stopping or a move ends a warm-up.
   warmed_at: List<Map<TaskId, Tick>>,
@@ -63,6 +65,7 @@ type Observer {
 pub fn run(scenario: Scenario) -> Outcome {
   var world = Cluster.new(scenario)
   var observer = Observer {
+    budget: scenario.policy.budget,
     watches: List.filled(scenario.tasks, Watch {}),
     warmed_at: List.filled(scenario.script.workers, Map<TaskId, Tick>()),
   }
@@ -105,6 +108,10 @@ fn Observer.note_step(edit self, step: Step) {
           :restart | :cut | :heal => {}
         }
       }
+      :budget(limit) => {
+        @tell(step.at, :budget_becomes(limit))
+        @budget = limit
+      }
     }
   }
 
@@ -128,7 +135,7 @@ fn Observer.note_step(edit self, step: Step) {
 // Returns how many copies are warming.
 fn Observer.watch_warming(edit self, world: Cluster, at: Tick) -> Size {
   copies = world.warming_copies()
-  if copies.size > world.scenario.policy.budget { panic("warm-up copies exceed their budget") }
+  if copies.size > @budget { panic("warm-up copies exceed their budget") }
   @outcome.most_warming = max(@outcome.most_warming, copies.size)
 
   // A warm-up that only paused briefly, or that has won and not yet heard so, isn't news.

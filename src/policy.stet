@@ -12,7 +12,7 @@ pub type Positive = Int where 1 <= it <= 10_000_000
 
 pub data Policy {
   max_lag: Size = 200,  // how many records a copy may be behind when a healthy task moves
-  budget: Size = 2,  // how many warm-up copies there may be at once
+  budget: Size = 2,  // how many warm-up copies there may be at once, until an event changes it
   replay_rate: Positive = 200,  // how many records a worker can replay in a tick
   report_every: Positive = 5,  // ticks between reports, and between the coordinator's orders
   checkpoint_every: Positive = 50,  // ticks between saves of a worker's state to its disk

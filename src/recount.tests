@@ -101,6 +101,7 @@ fn Recount.note(edit self, event: Event) {
       _ = @draining_since.swap_remove(id)
       _ = @gone.swap_remove(id)
     }
+    :budget(_) => {}
   }
 }
 

@@ -35,6 +35,7 @@ fn describe(happening: Happening) -> Text {
   match happening {
     :joins(worker) => "worker {worker} joins"
     :suffers(worker, action) => "worker {worker} {action.story}"
+    :budget_becomes(limit) => "the budget becomes {limit.with_commas()}"
     :warms(task, worker, lag) => "task {task} warms on worker {worker}, {lag.with_commas()} behind"
     :moves(handover) => describe_handover(handover)
     :leaves(worker, after) => "worker {worker} leaves, {ticks(after)} after its drain began"
