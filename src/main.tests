@@ -94,6 +94,42 @@ test "--help lists drain, undrain and budget events" with scenarios {
   })
 }
 
+const budgets = embed "golden/budgets/"
+
+test "it shows how a run goes when its budget changes" with scenarios {
+  (name, arguments) = each(
+    (
+      "raised",
+      "join@0 budget:3@42 --budget 1 --history 8000 --replay-rate 400 --delay 1 --ticks 120",
+    ),
+    (
+      "opened_from_zero",
+      "join@0 budget:1000@50 --budget 0 --workers 2 --tasks 6 --history 2000 --delay 1 --ticks 120",
+    ),
+    (
+      "lowered_before_a_join",
+      "join@0 budget:1@100 join@110 --workers 2 --tasks 8 --history 2000 --delay 1 --ticks 240",
+    ),
+    (
+      "crash_while_paused",
+      "budget:0@0 crash:1@20 restart:1@100 budget:2@200 --tasks 6 --history 2000 --delay 1 --ticks 240",
+    ),
+    (
+      "drain_while_paused",
+      "drain:1@0 budget:1@60 --budget 0 --workers 2 --tasks 4 --history 2000 --delay 1 --ticks 144",
+    ),
+    (
+      "last_stands",
+      "budget:9@0 budget:1@0 join@0 budget:1@30 --workers 2 --tasks 6 --history 2000 --delay 1 --ticks 96",
+    ),
+  )
+
+  (_, output) = budgets.first_where(file => file.0 == "{name}.txt") else panic("no such file")
+  with_tool(() => {
+    expect run_command(arguments) == CommandResult { stdout: output.utf8_lossy() }
+  })
+}
+
 test "a budget event is listed, and leaves out the default join" with scenarios {
   with_tool(() => {
     output = run_command("{small} --ticks 24 budget:1000@3").stdout
