@@ -1,9 +1,10 @@
 // These tests watch whole clusters from outside, and check the rules in NOTES.md at every tick.
 import ./inputs { input_at, key_count }
-import ./samples { ample_lag, each_scenario }
+import ./samples { ample_lag, each_scenario, with_budgets, with_events }
 
 type Watcher {
   cluster: Cluster,
+  budget: Size,
   sums: List<List<[Int; key_count]>>,  // For each task, the totals after each number of inputs.
   moved_at_end: List<Size>,            // For each task, the size of its log when it last moved.
   handovers: List<Handover> = [],
@@ -17,6 +18,7 @@ type Watcher {
 fn Watcher.new(scenario: Scenario) -> Watcher {
   Watcher {
     cluster: Cluster.new(scenario),
+    budget: scenario.policy.budget,
     sums: List.filled(scenario.tasks, [[0; key_count]]),
     moved_at_end: List.filled(scenario.tasks, 0),
   }
@@ -67,7 +69,12 @@ fn Watcher.step(edit self) {
   @replayed += step.warmed + step.restored
   @warmed += step.warmed
 
-  expect @cluster.warming_copies().size <= rules.budget
+  for event in step.events {
+    if event.change is :budget(limit) { @budget = limit }
+  }
+
+  expect @cluster.warming_copies().size <= @budget
+  if @budget == 0 { expect step.warmed == 0 }
   @follow_drains(step, positions)
 
   // Unless messages are lost, a task that was really running always counts as healthy. One that has
@@ -390,4 +397,91 @@ test "drains move the drained workers' tasks once each, and no others" (
   watcher = settle(scenario)
   expect watcher.handovers.size == 2 * leaving
   expect watcher.handovers.all(moved => moved.from < leaving)
+}
+
+type Few = Int where 0 <= it <= 3
+
+test "the rules hold however the budget changes, and the last one decides how it ends" (
+  seed: Int,
+  last: Few,
+) {
+  set_time_limit(120s)
+  watcher = recover(with_budgets(each_scenario(seed, calm_from: 300, ticks: 1500), 300, last))
+  if last > 0 { watcher.expect_settled() } else { watcher.expect_running() }
+}
+
+test "from its very tick, a lower budget stops all but the first choices, which keep their state" {
+  at = each(30..35)
+  limit = each(0..3)
+  var scenario = scenario_of("join@0 join@0 join@0 budget:{limit}@{at} budget:3@100")
+  scenario.policy.budget = 3
+  scenario.tasks = 10
+  scenario.history = 5000
+  var watcher = Watcher.new(scenario)
+  watcher.run(at)
+
+  // Among equal moves, the lowest task is chosen first.
+  chosen = watcher.cluster.warming_copies().sorted()
+  before = watcher.cluster.positions()
+  expect chosen.size == 3
+  for _ in at..100 {
+    watcher.step()
+    expect watcher.cluster.warming_copies().sorted() == chosen[..limit]
+  }
+
+  for (task, id) in chosen[limit..] {
+    expect watcher.cluster.positions()[id][task] == before[id][task] > 0
+  }
+
+  watcher.run(10)
+  expect watcher.cluster.warming_copies().sorted() == chosen
+}
+
+test "a lower budget stops a copy that no order can reach" {
+  var watcher = Watcher.new(scenario_of("join@0 cut:2@29 budget:0@30"))
+  watcher.run(30)
+  expect watcher.cluster.warming_copies().size == 1
+  watcher.step()
+  expect watcher.cluster.warming_copies().is_empty()
+}
+
+test "tasks that are down recover just as soon, whenever the budget goes to 0" {
+  events = each("crash:0@20", "crash:0@20 restart:0@70", "wipe:0@20 restart:0@22")
+  downtimes = ["", "budget:0@{each(0, 20, 45, 50, 75, 100)}"].map(change => {
+    var watcher = Watcher.new(scenario_of("{events} {change}"))
+    watcher.run(200)
+    watcher.downtime
+  })
+
+  expect downtimes[1] <= downtimes[0]
+}
+
+type Early = Int where 0 <= it < 300
+
+// What happens in each of the first ticks, apart from the events themselves.
+fn course_of(scenario: Scenario, ticks: Size) -> List<(Step, List<(TaskId, WorkerId)>)> {
+  var cluster = Cluster.new(scenario)
+  List.filled_by(ticks, _ => (Step { ..cluster.step(), events: [] }, cluster.warming_copies()))
+}
+
+test "a budget event changes nothing before its tick" (seed: Int, at: Early, limit: Few) {
+  set_time_limit(120s)
+  scenario = each_scenario(seed, calm_from: 300, ticks: 400)
+  changed = with_events(scenario, [Event { at, change: :budget(limit) }])
+  expect course_of(changed, at) == course_of(scenario, at)
+}
+
+test "a budget event that's undone at its own tick changes nothing" (
+  seed: Int,
+  at: Early,
+  limit: Few,
+) {
+  set_time_limit(120s)
+  scenario = each_scenario(seed, calm_from: 300, ticks: 400)
+  events = [
+    Event { at, change: :budget(limit) },
+    Event { at, change: :budget(scenario.policy.budget) },
+  ]
+
+  expect course_of(with_events(scenario, events), 400) == course_of(scenario, 400)
 }

@@ -1,7 +1,7 @@
 // These tests run the real main on a simulated machine.
 import server/scenarios { CommandResult, run_command }
 import ./recount { Recount }
-import ./samples { each_scenario }
+import ./samples { each_scenario, with_budgets }
 
 // With no new input, and every message taking one tick, the numbers can be worked out by hand.
 const small = "--workers 1 --tasks 2 --history 100 --input-rate 0 --replay-rate 10 --max-lag 0 --delay 1 --report-every 1"
@@ -219,6 +219,7 @@ test "the printed numbers agree with a second count" (
 ) with scenarios {
   set_time_limit(120s)
   var scenario = each_scenario(seed, calm_from: ticks - 1, ticks: ticks)
+  if each(false, true) { scenario = with_budgets(scenario, ticks - 1, last: 1) }
   scenario.policy.budget = budget
   scenario.policy.max_lag = max_lag else scenario.policy.max_lag
 
@@ -229,7 +230,9 @@ test "the printed numbers agree with a second count" (
 
   warm = Recount.of(scenario)
   unlimited = Policy { ..scenario.policy, max_lag: 1_000_000, budget: 1_000_000 }
-  cold = Recount.of(Scenario { ..scenario, policy: unlimited }).summary()
+  others = scenario.script.events.filter(event => event.change is not :budget(_))
+  script = Script.new(scenario.script.workers, ticks, others)
+  cold = Recount.of(Scenario { ..scenario, script, policy: unlimited }).summary()
   var totals = List<Text>()
   for at, (label, number) in warm.summary() {
     totals.push("{label} {shown(number)} {shown(cold[at].1)}")

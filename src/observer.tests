@@ -1,7 +1,7 @@
 import ./events { Event, Script }
 import ./network { Faults }
 import ./policy { Policy }
-import ./samples { each_scenario }
+import ./samples { each_scenario, with_budgets }
 
 // With no new input, and every message taking one tick, the numbers can be worked out by hand.
 fn outcome_of(events: [Event], faults: Faults = Faults {}) -> Outcome {
@@ -67,7 +67,8 @@ fn is_continued(recent: [Snapshot], task: TaskId, worker: WorkerId) -> Bool {
 
 test "the story lists each warm-up once, as it begins" (seed: Int) {
   set_time_limit(120s)
-  scenario = each_scenario(seed, calm_from: 300, ticks: 400)
+  var scenario = each_scenario(seed, calm_from: 300, ticks: 400)
+  if each(false, true) { scenario = with_budgets(scenario, 300, last: 1) }
   var world = Cluster.new(scenario), past = List<Snapshot>(), begun = List<(Tick, Happening)>()
   for now in 0..scenario.script.ticks {
     step = world.step()

@@ -3,7 +3,7 @@ import random
 import ./cluster { Scenario }
 import ./events { Action, Event, Machine, Script }
 import ./network { Faults }
-import ./policy { Policy, Tick }
+import ./policy { Count, Policy, Tick }
 
 // Random events up to `ticks`, which leave at least worker 0 working.
 fn random_events(edit rng: random.Rng, workers: Size, ticks: Tick) -> List<Event> {
@@ -64,7 +64,7 @@ fn random_scenario(seed: Int, calm_from: Tick, ticks: Size) -> Scenario {
 // Adds drains and undrains up to `calm_from`, which leave at least worker 0 staying.
 fn with_drains(scenario: Scenario, calm_from: Tick) -> Scenario {
   script = scenario.script
-  var rng = random.new(~scenario.seed), events = copy script.events, drained = Set<Size>()
+  var rng = random.new(~scenario.seed), events = List<Event>(), drained = Set<Size>()
   var at = rng.below(20)
   while at < calm_from {
     id = rng.below(
@@ -80,9 +80,25 @@ fn with_drains(scenario: Scenario, calm_from: Tick) -> Scenario {
     events.push(Event { at: calm_from, change: :on(0, :undrain) })
   }
 
+  with_events(scenario, events)
+}
+
+// Adds budget events up to `calm_from`, some at one tick, which leave the budget at `last`.
+pub fn with_budgets(scenario: Scenario, calm_from: Tick, last: Count) -> Scenario {
+  var rng = random.new(scenario.seed ^ 1), events = List<Event>(), at = rng.below(20)
+  while at < calm_from {
+    events.push(Event { at, change: :budget(rng.below(5)) })
+    at += rng.below(if rng.chance(0.5) { 4 } else { 60 })
+  }
+
+  with_events(scenario, events + [Event { at: calm_from, change: :budget(last) }])
+}
+
+pub fn with_events(scenario: Scenario, more: [Event]) -> Scenario {
+  script = scenario.script
   Scenario {
     ..scenario,
-    script: Script.new(script.workers, script.ticks, events) catch e {
+    script: Script.new(script.workers, script.ticks, script.events + more) catch e {
       panic("{e.event} can't happen")
     },
   }
