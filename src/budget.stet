@@ -91,17 +91,32 @@ pub fn Budget.permit(edit self, slot: Slot, ticks: Size) -> Permit? {
 
   if not @holds(slot) and not @has_room() { return none }
 
+  // The slot is already counted at the changes before `held`.
   held = @held_until.get(slot) else 0
   var until = @now + ticks
-  for i in @timetable.changes_by(@now)..@timetable.changes.size {
+  first = @timetable.changes_by(max(@now, held - 1))
+  for i in first..@timetable.changes.size {
+    invariant until == @now + ticks and @taken_at_change.size == @timetable.changes.size
+    invariant every j, change in @timetable.changes {
+      @taken_at_change[j] == (old @taken_at_change)[j] + Int(first <= j < i)
+        and if first <= j < i { change.at < until and @taken_at_change[j] <= change.limit }
+    }
+
     change = @timetable.changes[i]
-    if change.at >= until { break }
-    if change.at < held { continue }  // It's counted there already.
-    if @taken_at_change[i] < change.limit { @taken_at_change[i] += 1 } else { until = change.at }
+    if change.at >= until or @taken_at_change[i] >= change.limit {
+      until = min(until, change.at)
+      break
+    }
+
+    @taken_at_change[i] += 1
   }
 
   permit = Permit { slot, until }
   @held_until[slot] = max(held, until)
+  prove every tick: Tick {
+    taken_at(@held_until, tick) == taken_at(old @held_until, tick) + Int(held <= tick < until)
+  }
+
   @issued = proof_only(@issued + [permit])
   permit
 }
@@ -112,5 +127,8 @@ pub proof fn permits_are_limited(budget: Budget, copies: [(TaskId, WorkerId)], n
   require every each in copies { budget.allows(each.0, each.1, now) }
   claim copies.size <= budget.timetable.limit_at(now)
 
-  pigeonhole(copies, each => Slot { task: each.0, worker: each.1 }, budget.held_until.keys())
+  taken = budget.held_until.entry_list().filter(entry => entry.value > now).map(entry => entry.key)
+  prove taken.size == taken_at(budget.held_until, now)
+  prove taken_at(budget.held_until, now) <= budget.timetable.limit_at(now)
+  pigeonhole(copies, each => Slot { task: each.0, worker: each.1 }, taken)
 }
