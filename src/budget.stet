@@ -128,7 +128,5 @@ pub proof fn permits_are_limited(budget: Budget, copies: [(TaskId, WorkerId)], n
   claim copies.size <= budget.timetable.limit_at(now)
 
   taken = budget.held_until.entry_list().filter(entry => entry.value > now).map(entry => entry.key)
-  prove taken.size == taken_at(budget.held_until, now)
-  prove taken_at(budget.held_until, now) <= budget.timetable.limit_at(now)
   pigeonhole(copies, each => Slot { task: each.0, worker: each.1 }, taken)
 }

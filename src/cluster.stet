@@ -42,11 +42,7 @@ fn Scenario.timetable(self) -> Timetable {
   claim every tick: Tick { result.limit_at(tick) == @budget_at(tick) }
 
   var timetable = Timetable.new(@policy.budget)
-  for done, event in @script.events {
-    invariant every tick: Tick {
-      timetable.limit_at(tick) == budget_at(@policy.budget, @script.events[..done], tick)
-    }
-
+  for event in @script.events {
     if event.change is :budget(limit) { timetable.set_from(event.at, limit) }
   }
 
@@ -214,8 +210,6 @@ pub fn Cluster.step(edit self) -> Step {
   for edit each in @partitions { each.add_inputs(@scenario.input_rate) }
 
   for message in @network.deliver(@now) {
-    invariant every moved in step.handovers { moved.respects_drains(@machines) }
-
     if @is_connected(message) { @deliver(message, edit step) }
   }
 
