@@ -32,3 +32,11 @@ timeout "$limit" "$PROGRAM" $size --workers 2000 $(seq 1000 | sed 's/.*/drain:&@
   { echo "failed: 1,000 drains took over $limit seconds"; exit 1; }
 grep '^drains finished  *1,000  *1,000$' out
 grep '^moves of healthy tasks  *10,000  *10,000$' out
+
+# Cutting 25,000 warm-ups down at every tick takes about as long as leaving them be.
+size="--tasks 50000 --history 10 --input-rate 0 --ticks 70 --budget 50000 -q join@0 join@0 join@0"
+start=$(date +%s)
+"$PROGRAM" $size > out
+limit=$((4 * ($(date +%s) - start + 1)))
+timeout "$limit" "$PROGRAM" $size $(seq 69 | awk '{ print "budget:" 25000 - 300 * $1 "@" $1 }') > out ||
+  { echo "failed: a falling budget took over $limit seconds"; exit 1; }

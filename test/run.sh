@@ -48,3 +48,9 @@ check "$(measure 'drains finished')" -eq 100
 check "$(measure 'moves of healthy tasks')" -eq 1700
 check "$(measure 'most warm-up copies at once')" -eq 50
 check "$(measure 'longest outage, in ticks')" -le 6
+
+# 50,000 budget events, which go round from 0 to 6, still let the load become even.
+"$PROGRAM" --ticks 50000 --input-rate 1 -q join@0 \
+  $(seq 0 49999 | awk '{ print "budget:" int($1 / 3) % 7 "@" $1 }') > out
+check "$(measure 'moves of healthy tasks')" -eq 3
+check "$(measure 'load even from tick')" -gt 0
