@@ -12,6 +12,7 @@ run of the same events in which tasks move at once.
     tmp/main crash:1@50 restart:1@120            # a worker comes back, with its disk
     tmp/main wipe:1@50 restart:1@120 --ticks 800 # the same, without its disk
     tmp/main drain:2@0                           # a worker hands on its tasks, and leaves
+    tmp/main join@0 budget:0@50 budget:3@200     # warm-ups are held back, and then opened up
     tmp/main join@0 join@0 --budget 1 --loss 20 --ticks 900
     tmp/main --help                              # sizes, rates, the allowed lag and the network
 
@@ -32,6 +33,7 @@ The first run prints what happened and a table of progress, and then a summary t
 | `cut:WORKER@TICK`, `heal:WORKER@TICK` | The worker is cut off from the network, or put back. |
 | `drain:WORKER@TICK` | The worker hands on its tasks by warm-ups. When it owns none, it saves its copies and leaves. |
 | `undrain:WORKER@TICK` | The drain is called off, or a worker that has left starts again from its disk. |
+| `budget:N@TICK` | The budget becomes N. If that's lower, the warm-ups that were chosen first go on, and the others wait with what they have replayed. "Move at once" ignores it. |
 
 The progress table shows a draining worker's load as `(4)`, and `-` for a worker that is stopped, is
 cut off or has left. With a drain, the summary also says how many drains finished, how long the
@@ -50,8 +52,9 @@ Three kinds of node exchange messages, which may be late, lost, repeated or out 
   report how far each copy has got.
 - **The coordinator** (src/coordinator.stet, src/plan.stet) reads those reports, and picks the move
   toward even load that has the least to replay. It pays for each warm-up with an expiring permit
-  (src/budget.stet), so the budget holds even if an order to stop never arrives. When a copy seems
-  close enough, it tells the worker to bid for the task.
+  (src/budget.stet), so the budget holds even if an order to stop never arrives. It has the budget
+  events as a timetable (src/timetable.stet), and makes the permits that a lower budget has no room
+  for expire as that begins. When a copy seems close enough, it tells the worker to bid for the task.
 - **The log server** (src/partition.stet) decides each bid from the real lag, and from then on
   refuses the old owner's commits.
 
@@ -66,9 +69,10 @@ The proofs cover every run, whatever the network loses, repeats or reorders. The
 run never stops with a panic, or that a worker gets anything done. Those are only tested.
 
 **Of the whole cluster**
-- After every tick, there are no more warm-up copies than the budget. A copy replays only under its
-  own unexpired permit, unless the log's last reply named it the owner, and every permit comes from
-  the coordinator's one budget.
+- After every tick, there are no more warm-up copies than that tick's budget, which is the last
+  budget event's, or else `--budget`. A copy replays only under its own unexpired permit, unless the
+  log's last reply named it the owner, and every permit comes from the coordinator's one budget.
+- A permit is cut short only at a tick whose budget is filled by other copies' permits.
 - Every copy's totals equal those from processing each input once, up to the point that the copy has
   reached.
 - A task that the log holds to be healthy moves only for a bid within the allowed lag, measured as
@@ -110,10 +114,13 @@ for each running task at the end. A failed check stops the program.
 ## What's only tested
 
 - That every task runs again, every drain finishes and the load becomes even, once faults stop.
-  Random clusters get joins, crashes, lost disks, cuts and bad networks, with and without drains, and
-  are checked from outside at every tick. A few runs are known never to become even (see NOTES.md).
+  Random clusters get joins, crashes, lost disks, cuts and bad networks, with and without drains and
+  budget events, and are checked from outside at every tick. A few runs are known never to become even (see NOTES.md).
 - That a worker is draining just when the events say so, that one which has left has saved its
   copies and does nothing more, and that its leaving sets off no extra moves.
+- That a lower budget goes to the warm-ups that were chosen first, that a higher one is used from the
+  next round, that a budget event changes nothing before its tick, and that a task which is down
+  doesn't wait for the budget.
 - That a task which resumes has replayed all that the log holds at that very tick.
 - That tasks also recover with a budget of 0, or a lag too tight to meet, and that the load becomes
   even for a spell on a network that keeps losing up to 30% of messages.
@@ -125,6 +132,6 @@ for each running task at the end. A failed check stops the program.
   table and the lines for moves, leavers and resumes are compared with a second count
   (src/recount.tests). That count shares the nodes with the command, and believes each copy about its
   role. The lines for warm-ups are compared with what the copies did.
-- That a run of 50,000 tasks takes at most a few times as long when workers join or fail, and
-  that 1,000 drains take at most a few times as long as 1,000 joins.
+- That a run of 50,000 tasks takes at most a few times as long when workers join or fail or
+  the budget falls, and that 1,000 drains take at most a few times as long as 1,000 joins.
 - The command line and the layout of the output.
