@@ -66,45 +66,49 @@ src/cluster.stet joins them up, and src/observer.stet takes the measurements.
 ## What's proved
 
 The proofs cover every run, whatever the network loses, repeats or reorders. They don't say that a
-run never stops with a panic, or that a worker gets anything done. Those are only tested.
+run never stops with a panic, that a worker gets anything done, or that the command line is read and
+the results are printed rightly. Those are only tested.
 
 **Of the whole cluster**
 - After every tick, there are no more warm-up copies than that tick's budget, which is the last
-  budget event's, or else `--budget`. A copy replays only under its own unexpired permit, unless the
-  log's last reply named it the owner, and every permit comes from the coordinator's one budget.
-- A permit is cut short only at a tick whose budget is filled by other copies' permits.
+  budget event's, or else `--budget`. Any copy that replays counts as one, unless the log's last
+  reply named it the owner. This limits warming and not moves: a healthy task can still move under a
+  budget of 0 (see REVIEWS.md).
 - Every copy's totals equal those from processing each input once, up to the point that the copy has
   reached.
-- A task that the log holds to be healthy moves only for a bid within the allowed lag, measured as
-  the bid arrives.
-- A task that the log holds to be healthy never moves to a draining worker, and a worker that has
-  left owns no task.
+- A healthy task moves only for a bid within the allowed lag, measured as the bid arrives. The log
+  server judges health, as below, so an owner that's alive but unheard can lose its task at any lag.
+- A healthy task never moves to a draining worker, and a worker that has left owns no task.
 - After every tick, each worker that is still draining owns a task.
 - A change log holds only inputs that have arrived.
 
 **Of the log server and of a worker's copy, each by itself**
 - A task is healthy from its owner's commit until the timeout passes, the owner fetches or the task
-  moves. A new owner counts as rebuilding, and is timed from its bid. If that took no longer than
-  `--delay`, the owner isn't taken for dead within the next three round trips.
+  moves. A new owner counts as rebuilding. If its bid arrived within `--delay`, it has at least
+  three round trips before it's taken for dead.
 - The log accepts any bid within the allowed lag that isn't out of date, unless it's from a worker
   that has left, or from a draining one for a healthy task. A bid says how far its copy had really
   replayed when it was sent. NOTES.md has the case of a crash just after that.
 - The log's reply gives the true owner and end, as they are when it's sent. A copy believes only the
   reply to its open request, and forgets it in a crash.
 - A copy resumes only when the log's last reply named it the owner, and it has replayed all that the
-  log then held. Its commit starts where it has really got to. The log grows only by its owner's
-  commit, only by one that starts at its end, and never while it holds the owner to be rebuilding.
+  log then held. Its commit starts where it has really got to.
+- The log takes a commit just when it's from the owner, starts at the log's end, and hasn't been
+  overtaken by a newer request from that owner.
 - The replay that a worker counts for a tick is within its rate. That it counts all of it is only
   tested.
 
-**Of the planning** (src/proofs/)
+**Of the planning** (src/proofs/, src/budget.stet)
 - For any loads, the count of moves from even is the fewest that would do. It's 0 just when the load
   is even, no move lowers it by more than one, and some move lowers it if a staying worker is working.
 - Each move that a plan adds toward even load lowers that count by one, where each task on a draining
   worker counts as a move. If the load is uneven, a staying worker seems alive, and the plan has so
   far left every task with its owner, the planner finds such a move.
-- Those are the loads that the coordinator expects from its late reports. That the real cluster
-  follows the plan is only tested.
+- Those are the loads that the coordinator expects from its late reports, in one round. That it
+  starts the moves that it finds, and that the real load becomes even, is only tested. In a few runs,
+  tasks circle for ever instead (see NOTES.md).
+- A lower budget cuts a permit short only if other permits fill that budget. Those may belong to
+  warm-ups that have just ended, so a warm-up can pause though the budget seems to have room.
 
 ## What's checked as it runs
 
@@ -119,8 +123,9 @@ for each running task at the end. A failed check stops the program.
 - That a worker is draining just when the events say so, that one which has left has saved its
   copies and does nothing more, and that its leaving sets off no extra moves.
 - That a lower budget goes to the warm-ups that were chosen first, that a higher one is used from the
-  next round, that a budget event changes nothing before its tick, and that a task which is down
-  doesn't wait for the budget.
+  next round, and that a budget event changes nothing before its tick.
+- That a task which is down doesn't wait for the budget. Some runs are known to break this (see
+  REVIEWS.md).
 - That a task which resumes has replayed all that the log holds at that very tick.
 - That tasks also recover with a budget of 0, or a lag too tight to meet, and that the load becomes
   even for a spell on a network that keeps losing up to 30% of messages.
