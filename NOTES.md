@@ -1,11 +1,7 @@
 # Notes
 
 ## Open questions about the spec
-- **May the coordinator know of a lower budget ahead of time?** Here it does, as from a timetable. An
-  order to stop can be late or lost, so that's how rule 3 holds from the event's very tick: the
-  permits that wouldn't fit are issued to end then. Nothing that's printed for an earlier tick
-  changes. If a change has to come unannounced, rule 3 would have to allow the old budget for two
-  report intervals and one delay more.
+None.
 
 ## Rules that must always hold
 1. A healthy task moves only to a copy within the allowed lag.
@@ -53,6 +49,18 @@ until the log has reported on them should end it. The fix may change runs with n
 - **May the last working worker leave while tasks are down?** Yes, as soon as it owns nothing, since
   a task isn't its own until it has won it. The tasks then stay down until a restart, an undrain or a
   join (`--workers 1 join@0 crash:0@5 drain:1@6`).
+- **May the coordinator know the budget events ahead?** Yes, so a lower budget gets no grace period.
+  The permits that wouldn't fit are issued to end at the event's very tick. Nothing that's printed for
+  an earlier tick changes.
+- **May a task that is down need a slot to reach an idle worker?** Yes, if that has no better copy. It
+  gets a rebuild that's under way only by a move toward even load (`--workers 2 crash:1@50 join@100`).
+- **May a bid win when it's no longer wanted?** Yes, if it was already ordered, until newer orders
+  reach the copy. That can be after a pause, even under `budget:0`, or after a silent owner's return.
+  A paused copy replays nothing more unless it wins.
+- **May a warm-up pause though the budget seems to have room?** Yes, behind one that has just ended.
+  That still holds its slot for the usual time, since the coordinator can't be sure that it has stopped.
+- **Is a short stop safe?** No length of stop guarantees that a worker keeps its tasks (`--history 0
+  --budget 0 --seed 5 crash:1@45 restart:1@62`).
 
 ### Changing the budget
 - `budget:N@TICK` sets the budget from that tick until the next such event. N has the range of
@@ -61,11 +69,6 @@ until the log has reported on them should end it. The fix may change runs with n
 - The extra slots of a higher budget are first used in the coordinator's round at or after that tick.
 - A lower budget's slots go to the warm-ups that were chosen first. The others stop at that tick, keep
   what they have replayed, and wait for a slot like any other move.
-- A warm-up that ended just before then still holds its slot for the usual time, since the
-  coordinator can't be sure that it has stopped. So rule 3 can make a later one wait, though the
-  budget seems to have room for it.
-- A copy that was already told to bid may still win its task, even under `budget:0`, until newer
-  orders reach it. It replays nothing more unless it wins.
 - The heading gives the starting budget, and "move at once" ignores these events.
 
 ### Draining
@@ -101,9 +104,7 @@ until the log has reported on them should end it. The fix may change runs with n
   tasks that it's rebuilding, even if that makes the load uneven.
 - A task that is being rebuilt, with more than the allowed lag still to fetch, goes to any copy that
   is further on, such as the one on a restarted worker's disk.
-- A worker that restarts, and is heard again before the timeout, keeps its tasks and replays from its
-  checkpoint. The timeout runs from its last message, so with the default settings a stop of more
-  than 20 ticks can lose them.
+- A worker that restarts replays the tasks that it still owns from its checkpoint.
 - A commit that was sent before a crash is dropped if the log has already heard from the restarted
   worker, which then processes those inputs again.
 - A worker keeps the state of every task that it has held, until its disk is wiped.
