@@ -252,3 +252,15 @@ test "the printed numbers agree with a second count" (
     expect rows_of(story).filter(row => counted.any(words => row.contains(words))) == warm.story
   })
 }
+
+const recoveries = embed "golden/recoveries/"
+
+fn expect_recovery(name: Str, arguments: Str) {
+  (_, output) = recoveries.first_where(file => file.0 == "{name}.txt") else panic("no such file")
+  expect run_command(arguments) == CommandResult { stdout: output.utf8_lossy() }
+}
+
+test "the tasks of workers that crash a few ticks apart are shared out evenly" with scenarios {
+  arguments = "crash:3@50 crash:1@55 --workers 6 --history 8000 --delay 1 --ticks 180"
+  with_tool(() => expect_recovery("crashes_apart", arguments))
+}

@@ -1,0 +1,32 @@
+#!/bin/sh
+# Runs the built program, $PROGRAM, to see that outages are short and that moves finish.
+set -eu
+
+run() {
+  arguments="$*"
+  "$PROGRAM" "$@" > out
+}
+
+# Prints a number from the summary's line that has this label: the first, or else column $2.
+measure() {
+  sed -n "s/^$1  *//p" out | tr -d , | awk -v column="${2:-1}" '{ print $column }'
+}
+
+check() {
+  [ "$@" ] || { echo "failed: $*, in the run $arguments"; cat out; exit 1; }
+}
+
+# Prints how many tasks failed over to each worker that got any.
+split() {
+  sed -n 's/.* fails over from worker [0-9]* to \([0-9]*\),.*/\1/p' out | sort | uniq -c |
+    awk '{ printf "%s", $1 }'
+}
+
+# A crashed worker's tasks are shared out evenly.
+for seed in $(seq 300); do
+  run --workers 5 --tasks 20 --seed "$seed" --ticks 220 crash:1@50
+  check "$(split)" = 1111
+  check "$(measure 'longest outage, in ticks')" -le 150
+  run --seed "$seed" --ticks 120 crash:1@50
+  check "$(split)" = 22
+done
