@@ -485,3 +485,41 @@ test "a budget event that's undone at its own tick changes nothing" (
 
   expect course_of(with_events(scenario, events), 400) == course_of(scenario, 400)
 }
+
+type Survivors = Int where 2 <= it <= 5
+type Share = Int where 1 <= it <= 4
+type Wait = Int where 1 <= it <= 6
+type Soon = Int where 0 <= it <= 20
+
+test "however crashes and reports fall, no worker gets two more rebuilds than another" (
+  seed: Int,
+  survivors: Survivors,
+  share: Share,
+  max_delay: Wait,
+  report_every: Wait,
+  second_crash: Soon?,
+) {
+  set_time_limit(120s)
+  crashes = [some(0), second_crash].filter_map(after => after)
+  events: List<Event> =
+    List.filled_by(crashes.size, id => { Event { at: 20 + crashes[id], change: :on(id, :crash) } })
+
+  // Nobody has a copy, and replay is too slow for any rebuild to get far.
+  workers = crashes.size + survivors
+  var watcher = Watcher.new(Scenario {
+    script: Script.new(workers, 200, events),
+    tasks: workers * share,
+    history: 1000,
+    input_rate: 0,
+    policy: Policy { budget: 0, replay_rate: 1, report_every, max_delay },
+    seed,
+  })
+
+  watcher.run(200)
+  rebuilds = List.filled_by(survivors, n => {
+    watcher.handovers.count(moved => moved.to == crashes.size + n)
+  })
+
+  expect rebuilds.sum() == crashes.size * share
+  expect rebuilds.all(a => rebuilds.all(b => a - b <= 1))
+}
