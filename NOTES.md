@@ -101,7 +101,8 @@ until the log has reported on them should end it. The fix may change runs with n
 - The timeout is four times the longer of the report interval and a round trip (twice `--delay`).
 - A task is down while its owner is stopped, cut off, silent beyond the timeout or still replaying.
 - A silent owner's task goes to the worker that would have the least to replay, counting the other
-  tasks that it's rebuilding, even if that makes the load uneven.
+  tasks that it's rebuilding, even if that makes the load uneven. A failover that has been ordered
+  counts as such a rebuild, until the log reports on it or its worker is given up.
 - A task that is being rebuilt, with more than the allowed lag still to fetch, goes to any copy that
   is further on, such as the one on a restarted worker's disk.
 - A worker that restarts replays the tasks that it still owns from its checkpoint.

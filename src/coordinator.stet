@@ -3,7 +3,7 @@
 import ./budget { Budget, Permit, Slot }
 import ./inputs { TaskId }
 import ./partition { Status }
-import ./plan { Move, Plan, View }
+import ./plan { Move, OpenBid, Plan, View }
 import ./policy { Policy, Standing, Tick, WorkerId }
 import ./replica { Order }
 import ./timetable { Timetable }
@@ -12,11 +12,19 @@ import ./worker { LagReport, Orders }
 // The log server's report, which has the status of every task.
 pub data LogReport { sent_at: Tick, tasks: List<Status> }
 
+// Whether the report shows how the bid ended. Unless messages are lost, a copy bids until the next
+// round's orders reach it, and its last bid then has to reach the log.
+fn LogReport.settles(self, bid: OpenBid, policy: Policy) -> Bool {
+  @tasks[bid.move.task].epoch != bid.move.epoch
+    or @sent_at >= bid.ordered_at + policy.report_every + policy.round_trip() - 1
+}
+
 pub type Coordinator {
   pub readonly budget: Budget,
   log_report: LogReport? = none,
   lag_reports: Map<WorkerId, LagReport> = Map(),
   moves: List<Move> = [],  // These are being warmed for.
+  bids: Map<TaskId, OpenBid> = Map(),
 }
   // It has one budget for good.
   claim every method { @budget.continues(old @budget) }
@@ -56,10 +64,19 @@ pub fn Coordinator.round(
 
   var orders = Map.of(view.positions.keys(), id => (id, Orders { sent_at: now, by_task: Map() }))
 
+  @bids = view.bids
+
   // An owner is told to bid too, which is how it finds its tasks again after a restart.
   for task, runner in plan.runners {
     if view.standing(runner) is :left { continue }
-    orders[runner].by_task[task] = Order { bid_for: view.tasks[task].epoch }
+    status = view.tasks[task]
+    orders[runner].by_task[task] = Order { bid_for: status.epoch }
+    if status.health is :silent {
+      @bids[task] = OpenBid {
+        move: Move { task, epoch: status.epoch, to: runner },
+        ordered_at: now,
+      }
+    }
   }
 
   for task, move in plan.moves {
@@ -77,7 +94,10 @@ fn Coordinator.view(self, drained: Map<WorkerId, Standing>, policy: Policy, now:
     if now - report.sent_at <= policy.timeout() { positions[id] = report.positions }
   }
 
-  View { tasks: (try @log_report).tasks, positions, drained }
+  log = try @log_report
+  var bids = copy @bids
+  bids.retain((_, bid) => positions.has(bid.move.to) and not log.settles(bid, policy))
+  View { tasks: log.tasks, positions, drained, bids }
 }
 
 // Carries on with the moves that are still useful, and then starts more while the budget lasts.

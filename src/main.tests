@@ -151,15 +151,18 @@ test "a warm-up that starts again after a crash is listed again" with scenarios 
   })
 }
 
-// Orders are lost, so that workers 2 and 4 both warm task 4 at ticks 265 and 266.
-const overlap = "--tasks 20 --history 500 --input-rate 20 --replay-rate 43 --max-lag 80 --budget 10 --delay 1 --report-every 2 --checkpoint-every 1000 --loss 60 --duplicates 30 --seed 1112 crash:0@2 join@3 wipe:1@11 join@11 crash:3@11 restart:0@11"
+// Worker 1 can't be told to stop, so that workers 1 and 2 both warm task 0 from tick 31 to 40.
+const overlap = "--workers 2 --tasks 2 --budget 10 --delay 1 --report-every 10 join@0 drain:0@0 drain:2@0 undrain:2@25 cut:1@25 drain:1@25"
 
 test "two warm-ups of one task aren't listed again at every tick" with scenarios {
   with_tool(() => {
-    output = run_command("{overlap} --ticks 270").stdout
-    expect output.contains("253  task 4 warms on worker 4,")
-    expect output.contains("261  task 4 warms on worker 2,")
-    for tick in 262..270 { expect not output.contains("{tick}  task 4 warms") }
+    output = run_command("{overlap} --ticks 48").stdout
+    expect output.contains("11  task 0 warms on worker 1,")
+    expect output.contains("31  task 0 warms on worker 2,")
+    expect output.count("task 0 warms") == 2
+
+    // The third copy that's warming then is worker 2's of task 1.
+    expect rows_of(output.split_text("\n\n").list()[2]).has("40 (1) - 0 3 1 4,200 2")
   })
 }
 

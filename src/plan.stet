@@ -8,13 +8,17 @@ import ./balance {
 }
 import ./inputs { TaskId }
 import ./partition { Epoch, Status }
-import ./policy { Standing, WorkerId }
+import ./policy { Standing, Tick, WorkerId }
 
-// What the newest reports say, and who is drained right now.
+// A bid that the coordinator has ordered, and that may have won since the log's last report.
+pub data OpenBid { move: Move, ordered_at: Tick }
+
+// What the newest reports say, who is drained right now, and what the reports may not show yet.
 pub data View {
   tasks: List<Status>,
   positions: Map<WorkerId, Map<TaskId, Size>>,  // only of the workers that seem to be alive
   drained: Map<WorkerId, Standing> = Map(),
+  bids: Map<TaskId, OpenBid> = Map(),  // only by those workers
 }
 
 pub fn View.standing(self, worker: WorkerId) -> Standing { @drained.get(worker) else :staying }
@@ -31,10 +35,18 @@ fn View.is_on_drained(self, task: TaskId) -> Bool { @is_drained(@tasks[task].own
 
 // How many records this worker would have to replay to run the task.
 pub fn View.lag(self, task: TaskId, worker: WorkerId) -> Size {
-  position = @positions[worker].get(task) else 0  // With no copy, it starts from nothing.
-
   // The worker's report may be newer than the log's.
-  max(@tasks[task].end - position, 0)
+  max(@tasks[task].end - @position(task, worker), 0)
+}
+
+fn View.position(self, task: TaskId, worker: WorkerId) -> Size {
+  if @positions.get(worker) is some(held) {
+    return held.get(task) else 0  // With no copy, it starts from nothing.
+  }
+
+  // An owner that only the log can hear may have replayed all that it has asked for.
+  :rebuilding(reach) = @tasks[task].health else panic("any other worker has reported")
+  reach
 }
 
 // The worker with the best copy of a task that is being rebuilt, if that's ahead of the owner.
@@ -47,6 +59,64 @@ fn View.better_copy(self, task: TaskId, max_lag: Size) -> WorkerId? {
 
   best = try @positions.keys().min_by(worker => (@lag(task, worker), @is_drained(worker), worker))
   if @lag(task, best) < status.end - reach { best } else { none }
+}
+
+// The worker that is rebuilding the task, supposing that its open bid has won.
+fn View.rebuilder(self, task: TaskId) -> WorkerId? {
+  status = @tasks[task]
+  match status.health {
+    :running => none
+    :rebuilding(_) => status.owner
+    :silent => @bids.get(task)?.move.to
+  }
+}
+
+// For each worker, how many records it has to replay for all that it's rebuilding.
+type Backlogs { records: Map<WorkerId, Size> }
+
+fn Backlogs.of(view: View) -> Backlogs {
+  var backlogs = Backlogs { records: Map.of(view.positions.keys(), worker => (worker, 0)) }
+  for task in 0..view.tasks.size {
+    if view.rebuilder(task) is some(worker) { backlogs.add(view, task, worker) }
+  }
+
+  backlogs
+}
+
+// What the worker would have to replay if it were given the task as well.
+fn Backlogs.with_task(self, view: View, task: TaskId, worker: WorkerId) -> Size {
+  @records[worker] + view.lag(task, worker)
+}
+
+fn Backlogs.add(edit self, view: View, task: TaskId, worker: WorkerId) {
+  @records.get_or_insert(worker, 0) += view.lag(task, worker)
+}
+
+// Of the copies that are further on than the one on `from`, the one whose worker would have the
+// least to replay, if that's less than `from` has now.
+fn Backlogs.quicker_copy(self, view: View, task: TaskId, from: WorkerId) -> WorkerId? {
+  lag = view.lag(task, from)
+  ahead = view.positions.keys().filter(worker => view.lag(task, worker) < lag)
+  best = try ahead.min_by(worker => {
+    (@with_task(view, task, worker), view.is_drained(worker), worker)
+  })
+
+  if @with_task(view, task, best) < @records[from] { best } else { none }
+}
+
+// Chooses who should go on with a rebuild, and counts it there. It's none if there's no rebuild.
+fn Backlogs.place(edit self, view: View, task: TaskId, max_lag: Size) -> WorkerId? {
+  from = try view.rebuilder(task)
+  better = if view.tasks[task].health is :silent {
+    @quicker_copy(view, task, from)
+  } else {
+    view.better_copy(task, max_lag)
+  }
+
+  to = better else return from
+  @records[from] -= view.lag(task, from)
+  @add(view, task, to)
+  to
 }
 
 // A move away from the task's owner in this epoch.
@@ -132,11 +202,7 @@ pub fn Plan.new(view: View, max_lag: Size) -> Plan {
   // A healthy task is given to nobody but its owner.
   claim every task in 0..view.tasks.size { result.leaves_alone(view, task) }
 
-  var plan = Plan.empty(view)
-
-  // This has the records that each worker has yet to restore.
-  var backlogs = Map.of(view.positions.keys(), worker => (worker, 0))
-  var orphans = List<TaskId>()
+  var plan = Plan.empty(view), backlogs = Backlogs.of(view), orphans = List<TaskId>()
   for task, status in view.tasks {
     invariant every done, _ in plan.runners { done < task }
     invariant plan.has_workers_of(view)
@@ -147,17 +213,14 @@ pub fn Plan.new(view: View, max_lag: Size) -> Plan {
       every i in 0..j { orphans[i] < orphans[j] }
     }
 
-    if status.health is :silent {
+    rebuilder = backlogs.place(view, task, max_lag)
+    if status.health is :silent and rebuilder is none {
       orphans.push(task)
       continue
     }
 
-    runner = view.better_copy(task, max_lag) else status.owner
-    if not view.counts(runner) { continue }
-    plan.run(task, runner)
-    if status.health is :rebuilding(_) and view.positions.has(runner) {
-      backlogs[runner] += view.lag(task, runner)
-    }
+    runner = rebuilder else status.owner
+    if view.counts(runner) { plan.run(task, runner) }
   }
 
   // Each goes to the worker that could resume it soonest, even if that leaves the load uneven.
@@ -168,16 +231,11 @@ pub fn Plan.new(view: View, max_lag: Size) -> Plan {
 
     workers = view.positions.keys()
     heir = workers.min_by(worker => {
-      (
-        backlogs[worker] + view.lag(task, worker),
-        view.is_drained(worker),
-        plan.load(worker),
-        worker,
-      )
+      (backlogs.with_task(view, task, worker), view.is_drained(worker), plan.load(worker), worker)
     }) else break
 
     plan.run(task, heir)
-    backlogs[heir] += view.lag(task, heir)
+    backlogs.add(view, task, heir)
   }
 
   plan

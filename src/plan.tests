@@ -98,6 +98,27 @@ test "tasks that have to be rebuilt are spread out, so that they rebuild side by
   expect runners[0] == 1 and runners[1] == 0
 }
 
+fn View.order_bid(edit self, task: TaskId, to: WorkerId) {
+  @bids[task] = OpenBid { move: Move { task, epoch: 0, to }, ordered_at: 0 }
+}
+
+test "a failover that was ordered stands, and counts against its worker" {
+  var view = view_of([9, 9], alive: [0, 1])
+  for task in 0..2 { view.tasks[task].health = :silent }
+  view.order_bid(1, to: 0)
+  runners = Plan.new(view, max_lag: 50).runners
+  expect runners[0] == 1 and runners[1] == 0
+}
+
+test "a failover that was ordered gives way to an owner that is back with its disk" {
+  var view = view_of([1], alive: [0, 1])
+  view.tasks[0].health = :silent
+  view.order_bid(0, to: 0)
+  expect Plan.new(view, max_lag: 50).runners[0] == 0
+  view.positions[1][0] = 1
+  expect Plan.new(view, max_lag: 50).runners[0] == 1
+}
+
 test "a long rebuild is given up for a copy that is further on, but a short one isn't" {
   var view = view_of([0], alive: [0, 1])
   view.positions[1][0] = 400
