@@ -267,3 +267,9 @@ test "the tasks of workers that crash a few ticks apart are shared out evenly" w
   arguments = "crash:3@50 crash:1@55 --workers 6 --history 8000 --delay 1 --ticks 180"
   with_tool(() => expect_recovery("crashes_apart", arguments))
 }
+
+test "a drain that starts while bids are on their way sets off no circle of moves" with scenarios {
+  events = "join@0 drain:1@7 undrain:1@27"
+  options = "--workers 2 --tasks 6 --history 100 --max-lag 1000 --budget 4 --report-every 6"
+  with_tool(() => expect_recovery("no_circle", "{events} {options} --delay 1 --ticks 120"))
+}

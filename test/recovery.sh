@@ -30,3 +30,8 @@ for seed in $(seq 300); do
   run --seed "$seed" --ticks 120 crash:1@50
   check "$(split)" = 22
 done
+
+# Moves that need no warming come to an end, in both columns.
+run --workers 1 --tasks 15 --history 100 --max-lag 1000 --budget 15 --report-every 6 join@0 join@1
+check "$(measure 'load even from tick')" -le 100
+check "$(measure 'load even from tick' 2)" -le 100
