@@ -1,4 +1,6 @@
 // These tests watch whole clusters from outside, and check the rules in NOTES.md at every tick.
+import ./balance { Balance }
+import ./events { Action }
 import ./inputs { input_at, key_count }
 import ./samples { ample_lag, each_scenario, with_budgets, with_events }
 
@@ -522,4 +524,50 @@ test "however crashes and reports fall, no worker gets two more rebuilds than an
 
   expect rebuilds.sum() == crashes.size * share
   expect rebuilds.all(a => rebuilds.all(b => a - b <= 1))
+}
+
+type Shift = join | drain_or_undrain
+type Shifts = List<(Shift, Soon)> where 2 <= it.size <= 5
+type Tasks = Int where 6 <= it <= 15
+
+test "once the last change of workers is known, every move brings the load closer to even" (
+  seed: Int,
+  tasks: Tasks,
+  shifts: Shifts,
+  max_delay: Wait,
+  report_every: Wait,
+) {
+  set_time_limit(120s)
+  var events = List<Event>(), at = 0, is_drained = false
+  for (shift, after) in shifts {
+    at += after
+    action: Action = if is_drained { :undrain } else { :drain }
+    events.push(Event { at, change: if shift is :join { :join } else { :on(1, action) } })
+    if shift is :drain_or_undrain { is_drained = not is_drained }
+  }
+
+  // No move needs warming, so many are on their way at once.
+  var watcher = Watcher.new(Scenario {
+    script: Script.new(2, 1000, events),
+    tasks,
+    history: 10,
+    input_rate: 0,
+    policy: Policy { report_every, max_delay }.without_warming(),
+    seed,
+  })
+
+  // By then the coordinator has heard, and the bids that it ordered before have arrived.
+  watcher.run(at + 2 * report_every + 3 * max_delay)
+  needed = watcher.cluster.moves_from_even()
+  before = watcher.handovers.size
+  watcher.run(150)
+  expect watcher.handovers.size - before == needed
+  watcher.expect_settled()
+}
+
+fn Cluster.moves_from_even(self) -> Size {
+  staying =
+    List.filled_by(@machines.size, id => id).filter(id => @machines[id].standing is :staying)
+  loads = staying.map(id => @task_counts()[id])
+  Balance.of(loads, stranded: @partitions.size - loads.sum()).moves_needed
 }
