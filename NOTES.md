@@ -18,13 +18,6 @@ None.
    the budget.
 10. A task that is down never waits for the budget, whatever it has been changed to.
 
-**A known fault, which is left for its own ticket.** A few runs break rule 6, by moving tasks round
-in a circle for ever: `--workers 1 --tasks 15 --history 100 --max-lag 1000 --budget 15
---report-every 6 join@0 join@1`. The coordinator drops moves that no longer seem to help, though their
-bids have already won, and plans others from the old report. It takes several moves that need no
-warming, so it's mostly seen under "move at once" (about 1 random run in 3,000). Counting such moves
-until the log has reported on them should end it. The fix may change runs with no drain.
-
 ## Other rules
 ### Settled by the owner
 - **What is a healthy task?** A crashed owner can't be told from one whose messages are all lost.
@@ -114,6 +107,8 @@ until the log has reported on them should end it. The fix may change runs with n
 - Replay counts as background work until the worker hears that it has won the task.
 - Every move toward even load needs a slot of the budget, so with `--budget 0` there are none. A slot
   stays taken for two report intervals and one delay after its last order.
+- A move whose bid has been ordered counts as made, until the log's reports show how it ended. It's
+  still called off if it no longer helps, and other moves are planned meanwhile.
 - A warm-up that can't get within the allowed lag keeps its slot, and its task stays where it is.
 - A task whose owner is stopped or cut off counts as one move from even, even if no worker is left.
 - A warm-up is listed as it begins. It's listed again if it goes on after its worker has crashed or

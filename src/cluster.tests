@@ -1,4 +1,5 @@
 // These tests watch whole clusters from outside, and check the rules in NOTES.md at every tick.
+import random
 import ./balance { Balance }
 import ./events { Action }
 import ./inputs { input_at, key_count }
@@ -9,6 +10,7 @@ type Watcher {
   budget: Size,
   sums: List<List<[Int; key_count]>>,  // For each task, the totals after each number of inputs.
   moved_at_end: List<Size>,            // For each task, the size of its log when it last moved.
+  down_at: Map<TaskId, Tick> = Map(),  // when each task was last down
   handovers: List<Handover> = [],
   downtime: Size = 0,
   replayed: Size = 0,
@@ -88,7 +90,13 @@ fn Watcher.step(edit self) {
     end = @cluster.partitions[moved.task].changes.end()
     @moved_at_end[moved.task] = end
     is_healthy = moved.health is :running or (is_reliable and was_running[moved.task])
-    expect not (is_healthy and @drained.has(moved.to))
+
+    // A task that has just resumed isn't healthy until its first commit reaches the log. That may
+    // have to wait for a reply.
+    is_fresh = moved.health is :rebuilding(_)
+      and @down_at.get(moved.task) is some(tick)
+      and step.at - tick <= rules.round_trip() + rules.max_delay
+    expect is_fresh or not (is_healthy and @drained.has(moved.to))
     if is_healthy and not @cluster.has_just_crashed(moved.to) {
       expect end - (positions[moved.to].get(moved.task) else 0) <= rules.max_lag
     }
@@ -107,6 +115,7 @@ fn Watcher.step(edit self) {
   for task in 0..tasks {
     totals = @cluster.running_copy(task)?.totals else {
       @downtime += 1
+      @down_at[task] = step.at
       continue
     }
 
@@ -526,38 +535,36 @@ test "however crashes and reports fall, no worker gets two more rebuilds than an
   expect rebuilds.all(a => rebuilds.all(b => a - b <= 1))
 }
 
-type Shift = join | drain_or_undrain
-type Shifts = List<(Shift, Soon)> where 2 <= it.size <= 5
-type Tasks = Int where 6 <= it <= 15
-
 test "once the last change of workers is known, every move brings the load closer to even" (
   seed: Int,
-  tasks: Tasks,
-  shifts: Shifts,
   max_delay: Wait,
   report_every: Wait,
 ) {
   set_time_limit(120s)
-  var events = List<Event>(), at = 0, is_drained = false
-  for (shift, after) in shifts {
-    at += after
+
+  // Each change comes while the bids for the last may be on their way.
+  var rng = random.new(seed), events = List<Event>(), at = 0, is_drained = false
+  for _ in 0..rng.between(2, 5) {
+    at += rng.below(2 * report_every + max_delay)
     action: Action = if is_drained { :undrain } else { :drain }
-    events.push(Event { at, change: if shift is :join { :join } else { :on(1, action) } })
-    if shift is :drain_or_undrain { is_drained = not is_drained }
+    is_join = rng.chance(0.5)
+    events.push(Event { at, change: if is_join { :join } else { :on(1, action) } })
+    if not is_join { is_drained = not is_drained }
   }
 
   // No move needs warming, so many are on their way at once.
   var watcher = Watcher.new(Scenario {
     script: Script.new(2, 1000, events),
-    tasks,
+    tasks: rng.between(6, 24),
     history: 10,
     input_rate: 0,
     policy: Policy { report_every, max_delay }.without_warming(),
     seed,
   })
 
-  // By then the coordinator has heard, and the bids that it ordered before have arrived.
-  watcher.run(at + 2 * report_every + 3 * max_delay)
+  // By then the coordinator has heard of the change, and of how the bids that it called off ended,
+  // and those that it ordered meanwhile have arrived.
+  watcher.run(at + 4 * report_every + 6 * max_delay)
   needed = watcher.cluster.moves_from_even()
   before = watcher.handovers.size
   watcher.run(150)

@@ -79,9 +79,14 @@ pub fn Coordinator.round(
     }
   }
 
-  for task, move in plan.moves {
-    bid_for = if view.lag(task, move.to) <= policy.max_lag { some(move.epoch) } else { none }
-    orders[move.to].by_task[task] = Order { permit: permits[task], bid_for }
+  for move in @moves {
+    var order = Order { permit: permits[move.task] }
+    if view.lag(move.task, move.to) <= policy.max_lag {
+      order.bid_for = move.epoch
+      @bids[move.task] = OpenBid { move, ordered_at: now, is_planned: true }
+    }
+
+    orders[move.to].by_task[move.task] = order
   }
 
   orders
@@ -114,12 +119,12 @@ fn Coordinator.plan_moves(
 
   @budget.advance(now)
   var permits = Map<TaskId, Permit>()
+  bidding = plan.count_open_bids(view)
   for move in copy @moves {
     // A move that has lost its slot to a lower budget is a candidate like any other.
-    if @budget.holds(slot_of(move)) and plan.is_useful(view, move) {
-      permits[move.task] = @permit(move, policy) else panic("the move has a slot")
-      plan.add(move)
-    }
+    if not @budget.holds(slot_of(move)) { continue }
+    if plan.is_useful(view, move) { plan.add(move) } else if not bidding.has(move) { continue }
+    permits[move.task] = @permit(move, policy) else panic("the move has a slot")
   }
 
   var candidates = plan.candidates(view)
@@ -128,7 +133,7 @@ fn Coordinator.plan_moves(
     plan.add(move)
   }
 
-  @moves = plan.moves.values()
+  @moves = permits.keys().map(task => plan.moves[task])
   permits
 }
 

@@ -90,6 +90,22 @@ test "a worker's warm-up is called off as soon as it drains" {
   expect bench.round() == ""
 }
 
+test "a bid that no longer helps is called off, but counts until the log has reported on it" {
+  var bench = Bench.with_budget(9, [])
+  bench.tasks[3].owner = 1
+  bench.newcomer = Map.of_pairs([(0, 100)])
+  expect bench.round() == "bid 3, warm 0, bid 0"
+
+  // If task 0 has moved too, worker 1 has three tasks, and one should go back.
+  bench.tasks[2] = Status { ..bench.tasks[2], owner: 1, epoch: 1 }
+  expect bench.round() == "bid 2, bid 3"
+  expect bench.coordinator.moves == [Move { task: 2, epoch: 1, to: 0 }]
+
+  // This round's report is late enough to show that it hasn't.
+  expect bench.round() == "bid 2, bid 3"
+  expect bench.coordinator.moves.is_empty()
+}
+
 test "a worker that stops reporting is given up after the timeout" {
   var bench = Bench.new()
   expect bench.round() == "warm 0"

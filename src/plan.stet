@@ -11,7 +11,11 @@ import ./partition { Epoch, Status }
 import ./policy { Standing, Tick, WorkerId }
 
 // A bid that the coordinator has ordered, and that may have won since the log's last report.
-pub data OpenBid { move: Move, ordered_at: Tick }
+pub data OpenBid {
+  move: Move,
+  ordered_at: Tick,
+  is_planned: Bool = false,  // It's for a move toward even load.
+}
 
 // What the newest reports say, who is drained right now, and what the reports may not show yet.
 pub data View {
@@ -63,6 +67,8 @@ fn View.better_copy(self, task: TaskId, max_lag: Size) -> WorkerId? {
 
 // The worker that is rebuilding the task, supposing that its open bid has won.
 fn View.rebuilder(self, task: TaskId) -> WorkerId? {
+  if @bids.get(task) is some(bid) and bid.is_planned { return bid.move.to }
+
   status = @tasks[task]
   match status.health {
     :running => none
@@ -104,13 +110,14 @@ fn Backlogs.quicker_copy(self, view: View, task: TaskId, from: WorkerId) -> Work
   if @with_task(view, task, best) < @records[from] { best } else { none }
 }
 
-// Chooses who should go on with a rebuild, and counts it there. It's none if there's no rebuild.
+// Chooses who should go on with a task's recovery, and counts it there. It's none if none is under
+// way.
 fn Backlogs.place(edit self, view: View, task: TaskId, max_lag: Size) -> WorkerId? {
   from = try view.rebuilder(task)
-  better = if view.tasks[task].health is :silent {
-    @quicker_copy(view, task, from)
-  } else {
-    view.better_copy(task, max_lag)
+  better = match view.tasks[task].health {
+    :silent => @quicker_copy(view, task, from)
+    :rebuilding(_) if view.bids.get(task)?.is_planned != true => view.better_copy(task, max_lag)
+    :rebuilding(_) | :running => return none
   }
 
   to = better else return from
@@ -269,11 +276,28 @@ pub fn Plan.is_useful(self, view: View, move: Move) -> Bool {
     and @can_receive(balance, move.to)
 }
 
+// Counts the moves whose bids are open, since those may have won, whether or not they still help.
+// Returns those that do.
+pub fn Plan.count_open_bids(edit self, view: View) -> Set<Move> {
+  var useful = Set<Move>()
+  for _, bid in view.bids {
+    move = bid.move
+    if bid.is_planned and @is_with_owner(view, move.task) and @loads.has(move.to) {
+      if @is_useful(view, move) { useful.add(move) }
+      @count(move)
+    }
+  }
+
+  useful
+}
+
+fn Plan.is_with_owner(self, view: View, task: TaskId) -> Bool {
+  @runners.get(task) == view.tasks[task].owner and not @moves.has(task)
+}
+
 fn Plan.can_leave(self, view: View, balance: Balance, task: TaskId) -> Bool {
   owner = view.tasks[task].owner
-  @runners.get(task) == owner
-    and not @moves.has(task)
-    and (@drained_loads.has(owner) or balance.can_give(@loads[owner]))
+  @is_with_owner(view, task) and (@drained_loads.has(owner) or balance.can_give(@loads[owner]))
 }
 
 fn Plan.can_receive(self, balance: Balance, worker: WorkerId) -> Bool {
@@ -383,8 +407,26 @@ pub fn Plan.add(edit self, move: Move) {
   spec before = @loads.values()
   spec from = @loads.keys().find(@runners[move.task]) else 0
   spec to = @loads.keys().find(move.to) else 0
-  spec earlier = @moves
   spec stranded = @stranded()
+  is_stranded = @drained_loads.has(@runners[move.task])
+  @count(move)
+
+  proof givers_do_not_take(before, stranded)
+  if is_stranded {
+    prove @stranded() == stranded - 1
+    prove is_placed(before, @loads.values(), to)
+    proof gain_of_a_placement(before, @loads.values(), stranded, to)
+  } else {
+    prove @stranded() == stranded and before[from] > giving_level(before, stranded)
+    prove is_moved(before, @loads.values(), from, to)
+    proof gain_of_a_move(before, @loads.values(), stranded, from, to)
+  }
+}
+
+fn Plan.count(edit self, move: Move) {
+  proved require @runners.has(move.task) and not @moves.has(move.task) and @loads.has(move.to)
+
+  spec earlier = @moves
   giver = @runners[move.task]
   if @drained_loads.has(giver) { @drained_loads[giver] -= 1 } else { @loads[giver] -= 1 }
   @loads[move.to] += 1
@@ -397,16 +439,5 @@ pub fn Plan.add(edit self, move: Move) {
     load == tasks_bound_for(worker, @runners, @moves)
   } by {
     one_more_move(@runners, earlier, @moves, move, worker)
-  }
-
-  proof givers_do_not_take(before, stranded)
-  if @drained_loads.has(giver) {
-    prove @stranded() == stranded - 1
-    prove is_placed(before, @loads.values(), to)
-    proof gain_of_a_placement(before, @loads.values(), stranded, to)
-  } else {
-    prove @stranded() == stranded and before[from] > giving_level(before, stranded)
-    prove is_moved(before, @loads.values(), from, to)
-    proof gain_of_a_move(before, @loads.values(), stranded, from, to)
   }
 }
