@@ -273,3 +273,17 @@ test "a drain that starts while bids are on their way sets off no circle of move
   options = "--workers 2 --tasks 6 --history 100 --max-lag 1000 --budget 4 --report-every 6"
   with_tool(() => expect_recovery("no_circle", "{events} {options} --delay 1 --ticks 120"))
 }
+
+test "a copy gets its task just when its real lag is allowed, whatever the reports say"
+    with scenarios {
+  (name, arguments) = each(
+    ("drain_in_step", "join@0 drain:3@500 --max-lag 30 --ticks 720"),
+    (
+      "return_in_step",
+      "crash:0@50 restart:0@150 --workers 2 --tasks 4 --input-rate 60 --replay-rate 2000 --ticks 240",
+    ),
+    ("lag_too_tight", "join@0 --workers 2 --tasks 3 --history 2000 --max-lag 19 --ticks 120"),
+  )
+
+  with_tool(() => expect_recovery(name, "{arguments} --report-every 10 --delay 1"))
+}

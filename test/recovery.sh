@@ -35,3 +35,9 @@ done
 run --workers 1 --tasks 15 --history 100 --max-lag 1000 --budget 15 --report-every 6 join@0 join@1
 check "$(measure 'load even from tick')" -le 100
 check "$(measure 'load even from tick' 2)" -le 100
+
+# A drain finishes if its copies keep within the allowed lag, whatever the report interval.
+for interval in $(seq 12); do
+  run --delay 1 --report-every "$interval" --max-lag 20 --ticks 800 join@0 drain:3@500
+  check "$(measure 'drains finished')" -eq 1
+done
