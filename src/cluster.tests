@@ -578,3 +578,60 @@ fn Cluster.moves_from_even(self) -> Size {
   loads = staying.map(id => @task_counts()[id])
   Balance.of(loads, stranded: @partitions.size - loads.sum()).moves_needed
 }
+
+type Interval = Int where 1 <= it <= 12
+
+// The lag that the log would find in each of this copy's requests that arrive in the next tick, if
+// they were bids. `positions` has how far the copy had got at each earlier tick.
+fn Cluster.arriving_lags(self, task: TaskId, id: WorkerId, positions: [Size]) -> List<Int> {
+  var end = @partitions[task].changes.end(), lags = List<Int>()
+  for message in @network.due.get(@now) else [] {
+    if message is :request(request) and request.task == task {
+      if request.worker == id { lags.push(end - positions[request.sent_at]) }
+      if request.ask is :commit(changes) { end = max(end, changes.end()) }
+    }
+  }
+
+  lags
+}
+
+test "a copy whose real lag keeps within the allowed lag soon gets its task" (
+  seed: Int,
+  report_every: Interval,
+) {
+  set_time_limit(120s)
+
+  // The restart shifts the owner's commits against the reports.
+  var rng = random.new(seed)
+  (task, taker) = each((0, 1), (1, 0))
+  events = "crash:{task}@0 restart:{task}@0 drain:{task}@{rng.between(20, 40)}"
+
+  // Replay may be too slow ever to gain on the log.
+  var cluster = Cluster.new(Scenario {
+    script: scenario_of(events).script,
+    tasks: 2,
+    history: rng.below(20),
+    input_rate: 2,
+    policy: Policy {
+      max_lag: rng.below(each(12, 120)),
+      replay_rate: each(2, 3, 40),
+      report_every,
+      max_delay: each(1, rng.between(2, 4)),
+    },
+    seed,
+  })
+
+  // That's time for a report, a round, an order and a bid, and for each to wait for its turn.
+  patience = 3 * report_every + 4 * cluster.scenario.policy.round_trip()
+  var positions = List<Size>(), within_since: Tick? = none
+  while cluster.now < 300 and cluster.partitions[task].owner != taker {
+    for lag in cluster.arriving_lags(task, taker, positions) {
+      is_within = lag <= cluster.scenario.policy.max_lag
+      within_since = if is_within { within_since else cluster.now } else { none }
+    }
+
+    expect cluster.now - (within_since else cluster.now) <= patience
+    _ = cluster.step()
+    positions.push(cluster.positions()[taker].get(task) else 0)
+  }
+}
