@@ -107,6 +107,8 @@ None.
 - Replay counts as background work until the worker hears that it has won the task.
 - Every move toward even load needs a slot of the budget, so with `--budget 0` there are none. A slot
   stays taken for two report intervals and one delay after its last order.
+- A warm-up is told to bid when the reports show it within the allowed lag, or it says that it's
+  keeping up. So one whose real lag keeps within that gets its task, whatever the report interval.
 - A move whose bid has been ordered counts as made, until the log's reports show how it ended. It's
   still called off if it no longer helps, and other moves are planned meanwhile.
 - A warm-up that can't get within the allowed lag keeps its slot, and its task stays where it is.

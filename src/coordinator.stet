@@ -81,7 +81,8 @@ pub fn Coordinator.round(
 
   for move in @moves {
     var order = Order { permit: permits[move.task] }
-    if view.lag(move.task, move.to) <= policy.max_lag {
+    keeps_up = @lag_reports[move.to].keeping_up.has(move.task)
+    if keeps_up or view.lag(move.task, move.to) <= policy.max_lag {
       order.bid_for = move.epoch
       @bids[move.task] = OpenBid { move, ordered_at: now, is_planned: true }
     }

@@ -18,6 +18,9 @@ pub spec fn Order.is_paid_by(self, budget: Budget) -> Bool {
   if @permit is some(permit) { budget.has_issued(permit) } else { true }
 }
 
+// How far behind a copy was when a reply came, and when it had asked for that.
+data Reading { asked_at: Tick, lag: Int }
+
 pub type Replica {
   pub readonly worker: WorkerId,
   pub readonly totals: Totals,
@@ -25,6 +28,7 @@ pub type Replica {
   fetched: Changes,    // This includes the records that have come and are yet to be replayed.
   pub readonly order: Order = Order {},
   status: Status? = none,
+  reading: Reading? = none,
   asked_at: Tick? = none,
   uncommitted: Changes? = none,
 }
@@ -98,6 +102,15 @@ spec fn Replica.is_permitted(self, now: Tick) -> Bool {
 
 // How far behind this copy is, as far as it knows.
 pub fn Replica.lag(self) -> Int? { (try @status).end - @totals.position }
+
+// Whether this warm-up follows the log closely enough that a bid may win. A report can't show that
+// by its position alone, since it may always fall just after a commit that the copy has yet to
+// fetch.
+pub fn Replica.keeps_up(self, policy: Policy, now: Tick) -> Bool {
+  reading = @reading else return false
+  is_recent = now - reading.asked_at < 2 * policy.round_trip()
+  is_recent and @role(now) is :warming and (reading.lag <= policy.max_lag or @lag() == 0)
+}
 
 // Replays at most `limit` records, and returns how many.
 pub fn Replica.replay(edit self, limit: Size, now: Tick) -> Size {
@@ -184,6 +197,7 @@ pub fn Replica.receive(edit self, take reply: Reply) {
 
   @asked_at = none
   @status = reply.status
+  @reading = Reading { asked_at: reply.asked_at, lag: reply.status.end - @totals.position }
   if @uncommitted.take() is some(changes) {
     // If the commit didn't end the log, this copy will have to replay what did.
     if reply.status.owner == @worker and reply.status.end == changes.end() {

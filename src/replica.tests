@@ -35,6 +35,18 @@ test "a copy warms only until its permit expires" {
   expect bench.newcomer.role(3) == :idle
 }
 
+test "a warm-up keeps up once it has replayed all that it knows of, until that news is old" {
+  var bench = Bench.new()
+  bench.newcomer.obey(Order { permit: permit_until(99) })
+  for now in 1..=2 {
+    exchange(edit bench.newcomer, edit bench.log, now)
+    expect not bench.newcomer.keeps_up(rules, now)
+    _ = bench.newcomer.replay(100, now)
+  }
+
+  expect bench.newcomer.keeps_up(rules, 13) and not bench.newcomer.keeps_up(rules, 14)
+}
+
 test "a new owner resumes only after the last record, and the old one then stops" {
   var bench = Bench.new()
   bench.newcomer.obey(Order { permit: permit_until(99), bid_for: 0 })

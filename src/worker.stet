@@ -15,7 +15,12 @@ pub spec fn Orders.are_paid_by(self, budget: Budget) -> Bool {
 }
 
 // How far each of a worker's copies has got, including those that are only left on its disk.
-pub data LagReport { worker: WorkerId, sent_at: Tick, positions: Map<TaskId, Size> }
+pub data LagReport {
+  worker: WorkerId,
+  sent_at: Tick,
+  positions: Map<TaskId, Size>,
+  keeping_up: Set<TaskId> = Set(),  // the warm-ups whose bids may win
+}
 
 // What a worker did in one tick.
 pub data Work {
@@ -120,7 +125,7 @@ pub fn Worker.step(edit self, policy: Policy, now: Tick) -> Work {
     if now % policy.checkpoint_every == 0 { each.save() }
   }
 
-  if now % policy.report_every == 0 { work.report = @report(now) }
+  if now % policy.report_every == 0 { work.report = @report(policy, now) }
   work
 }
 
@@ -136,7 +141,11 @@ fn Worker.replay(edit self, role: Role, limit: Size, now: Tick) -> Size {
   count
 }
 
-fn Worker.report(self, now: Tick) -> LagReport {
+fn Worker.report(self, policy: Policy, now: Tick) -> LagReport {
   positions = Map.of_pairs(@replicas.map((task, each) => (task, each.totals.position)))
-  LagReport { worker: @id, sent_at: now, positions }
+  keeping_up = Set.of(@replicas.filter_map((task, each) => {
+    if each.keeps_up(policy, now) { task } else { none }
+  }))
+
+  LagReport { worker: @id, sent_at: now, positions, keeping_up }
 }
