@@ -287,3 +287,22 @@ test "a copy gets its task just when its real lag is allowed, whatever the repor
 
   with_tool(() => expect_recovery(name, "{arguments} --report-every 10 --delay 1"))
 }
+
+test "a rebuild goes to a better copy just when that helps, and undoes no move" with scenarios {
+  (name, arguments) = each(
+    (
+      "return_with_no_budget",
+      "crash:1@50 restart:1@100 --tasks 6 --max-lag 20000 --budget 0 --ticks 240",
+    ),
+    (
+      "return_with_old_copies",
+      "crash:1@390 restart:1@430 --tasks 6 --history 10000 --input-rate 50 --checkpoint-every 1000 --budget 0 --ticks 720",
+    ),
+    (
+      "planned_move_stands",
+      "join@0 --workers 1 --tasks 2 --history 8000 --max-lag 20000 --ticks 72",
+    ),
+  )
+
+  with_tool(() => expect_recovery(name, "{arguments} --delay 1"))
+}

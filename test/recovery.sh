@@ -41,3 +41,24 @@ for interval in $(seq 12); do
   run --delay 1 --report-every "$interval" --max-lag 20 --ticks 800 join@0 drain:3@500
   check "$(measure 'drains finished')" -eq 1
 done
+
+check_outage_under() {
+  check "$(measure 'longest outage, in ticks')" -lt "$1"
+  check "$(measure 'longest outage, in ticks' 2)" -lt "$1"
+}
+
+# Tasks that are down go back to a worker with nearly current copies, whatever the budget and lag.
+for budget in 0 1 2 100; do
+  for lag in 0 200 20000; do
+    limits="--budget $budget --max-lag $lag"
+    run --tasks 300 --history 1500 --input-rate 1 crash:1@50 restart:1@100 $limits
+    check_outage_under 100
+    run crash:1@50 restart:1@100 $limits
+    check_outage_under 100
+  done
+done
+
+# A worker with old copies takes back only as many as shorten the outage.
+run --workers 11 --tasks 110 --input-rate 50 --checkpoint-every 1000 --ticks 4000 \
+  crash:1@990 restart:1@1040
+check "$(measure 'longest outage, in ticks')" -lt 400
