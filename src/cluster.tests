@@ -635,3 +635,69 @@ test "a copy whose real lag keeps within the allowed lag soon gets its task" (
     positions.push(cluster.positions()[taker].get(task) else 0)
   }
 }
+
+// Worker 0 crashes at tick 20, and its tasks have failed over by tick 70. Nothing may warm.
+fn failover(seed: Int, events: Str) -> Scenario {
+  var rng = random.new(seed)
+  workers = rng.between(2, 6)
+  Scenario {
+    script: Script.new(workers, 1000, scenario_of("crash:0@20 {events}").script.events),
+    tasks: workers * rng.between(1, 5),
+    history: rng.between(100, 600),
+    input_rate: 1,
+    policy: Policy {
+      max_lag: [0, 50, 1_000_000][rng.below(3)],
+      budget: 0,
+      replay_rate: 5,
+      report_every: rng.between(1, 5),
+      checkpoint_every: 1000,
+      max_delay: rng.between(1, 3),
+    },
+    seed,
+  }
+}
+
+// The tick from which every task is running again.
+fn end_of_outage(scenario: Scenario) -> Tick {
+  var watcher = Watcher.new(scenario)
+  watcher.run(100)
+  while not watcher.cluster.is_all_running() {
+    expect watcher.cluster.now < 2000
+    watcher.step()
+  }
+
+  watcher.cluster.now
+}
+
+// Time for reports, a round, an order, a bid and the first records.
+fn Policy.handover_time(self) -> Size { 2 * @report_every + 3 * @round_trip() }
+
+test "with no budget and any allowed lag, tasks that are down soon reach a good copy" (seed: Int) {
+  set_time_limit(120s)
+  var scenario = failover(seed, "restart:0@100")
+
+  // There may also be many rebuilds that are each short.
+  if each(false, true) {
+    scenario.tasks = 40
+    scenario.history = 25
+    scenario.policy.replay_rate = 3
+    scenario.script = scenario_of("crash:0@5 restart:0@100").script
+  }
+
+  // Worker 0 has to replay no more than what came between its checkpoint at tick 0 and its crash.
+  records = scenario.tasks / scenario.script.workers * scenario.script.events[0].at
+  rules = scenario.policy
+  expect end_of_outage(scenario) <= 100 + records / rules.replay_rate + 2 * rules.handover_time()
+}
+
+type Stale = Int where 1 <= it <= 15
+
+test "however old its copies are, a worker that returns doesn't make the outage longer" (
+  seed: Int,
+  input_rate: Stale,
+) {
+  set_time_limit(120s)
+  alone = Scenario { ..failover(seed, ""), input_rate }
+  helped = Scenario { ..failover(seed, "restart:0@70"), input_rate }
+  expect end_of_outage(helped) <= end_of_outage(alone) + alone.policy.handover_time()
+}
