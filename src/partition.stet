@@ -10,11 +10,21 @@ import ./totals { Changes, Totals }
 // once, and not at all after another bid has won.
 pub type Epoch = Size
 
-pub data Bid { epoch: Epoch, position: Size }
+pub data Bid {
+  epoch: Epoch,
+  position: Size,
+  is_planned: Bool = false,  // It's for a move toward even load.
+}
 
 pub type Ask = commit(Changes) | fetch(start: Size, count: Size, bid: Bid?)
 
-pub data Request { task: TaskId, worker: WorkerId, sent_at: Tick, ask: Ask }
+pub data Request {
+  task: TaskId,
+  worker: WorkerId,
+  sent_at: Tick,
+  ask: Ask,
+  session: Tick = 0,  // when the copy sent its first request since its worker last started
+}
 
 // It commits none but the first `arrived` inputs.
 pub spec fn Request.is_within(self, arrived: Int) -> Bool {
@@ -33,6 +43,8 @@ pub data Status {
   health: Health,
   end: Size,      // how many records the change log holds
   arrived: Size,  // how many inputs have arrived, whether or not they've been processed
+  // The owner got the task by a move toward even load, and hasn't been seen to restart since.
+  is_planned: Bool = false,
 }
 
 pub data Reply { asked_at: Tick, status: Status, changes: Changes }
@@ -44,6 +56,7 @@ pub type Partition {
   pub readonly epoch: Epoch = 0,
   heard_at: Tick = 0,              // when the owner sent the newest request that has come
   last_health: Health = :running,  // what that request showed
+  planned_in: Tick? = none,        // the owner's session, if it won a planned move in that one
 }
   claim @last_health is not :silent
   claim @changes.start == 0
@@ -75,8 +88,14 @@ pub fn Partition.status(self, policy: Policy, now: Tick) -> Status {
   claim result.end == @changes.end() and result.arrived == @arrived
   claim result.health == if now - @heard_at > policy.timeout() { :silent } else { @last_health }
 
-  health = @health(policy, now)
-  Status { owner: @owner, epoch: @epoch, health, end: @changes.end(), arrived: @arrived }
+  Status {
+    owner: @owner,
+    epoch: @epoch,
+    health: @health(policy, now),
+    end: @changes.end(),
+    arrived: @arrived,
+    is_planned: @planned_in is not none,
+  }
 }
 
 fn Partition.health(self, policy: Policy, now: Tick) -> Health {
@@ -187,6 +206,8 @@ pub fn Partition.handle(
   if request.ask is :fetch(_, _, some(bid))
       and request.worker != @owner
       and @accepts(bid, sender, policy, now) {
+    is_move = bid.is_planned and @health(policy, now) is not :silent
+    @planned_in = if is_move { request.session } else { none }
     @owner = request.worker
     @epoch += 1
     @heard_at = request.sent_at
@@ -208,6 +229,7 @@ fn Partition.hear_owner(edit self, request: Request) {
   // An overtaken commit may be from before a crash, and the owner may since have been told the end.
   if request.sent_at < @heard_at { return }
 
+  if @planned_in != request.session { @planned_in = none }
   @heard_at = request.sent_at
   @last_health = match request.ask {
     :commit(_) => :running

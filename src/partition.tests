@@ -116,3 +116,11 @@ test "a draining worker can win a task that is down, just as a staying one can" 
 test "a worker that has left wins nothing" {
   expect not wins(:left, each(:running, :rebuilding(50), :silent), 100)
 }
+
+test "a planned bid that wins a silent owner's task is a failover" {
+  (now, is_planned) = each((24, true), (25, false))
+  var partition = sample()
+  status =
+    partition.ask(1, :fetch(100, 0, Bid { epoch: 0, position: 100, is_planned: true }), now).status
+  expect status.owner == 1 and status.is_planned == is_planned
+}

@@ -29,6 +29,7 @@ pub type Replica {
   pub readonly order: Order = Order {},
   status: Status? = none,
   reading: Reading? = none,
+  session: Tick? = none,
   asked_at: Tick? = none,
   uncommitted: Changes? = none,
 }
@@ -161,8 +162,10 @@ pub fn Replica.request(edit self, policy: Policy, now: Tick) -> Request? {
     :idle => :fetch(@fetched.end(), 0, try @bid())
   }
 
+  session = @session else now
+  @session = session
   @asked_at = now
-  Request { task: @totals.task, worker: @worker, sent_at: now, ask }
+  Request { task: @totals.task, worker: @worker, sent_at: now, ask, session }
 }
 
 // A commit that got no reply is sent again as it was. An empty one shows that the owner is alive.
@@ -176,7 +179,11 @@ fn Replica.next_commit(edit self) -> Changes {
 }
 
 fn Replica.bid(self) -> Bid? {
-  Bid { epoch: try @order.bid_for, position: @totals.position }
+  Bid {
+    epoch: try @order.bid_for,
+    position: @totals.position,
+    is_planned: @order.permit is not none,
+  }
 }
 
 // Keeps two round trips of work in hand, so that replaying needn't wait for the network.

@@ -112,3 +112,26 @@ test "a commit from before a crash doesn't leave the restarted owner running beh
   exchange(edit bench.owner, edit bench.log, 5)
   expect bench.owner.totals.position == 107 and bench.log.changes.end() == 107
 }
+
+test "the log tells a planned move from a takeover, until the new owner restarts" {
+  is_planned = each(false, true)
+  var bench = Bench.new()
+  bench.newcomer.obey(Order { permit: permit_until(99) })
+  for now in 1..=2 {
+    exchange(edit bench.newcomer, edit bench.log, now)
+    _ = bench.newcomer.replay(100, now)
+  }
+
+  order = Order { permit: if is_planned { permit_until(99) } else { none }, bid_for: 0 }
+  bench.newcomer.obey(order)
+  for now in 3..=4 {
+    exchange(edit bench.newcomer, edit bench.log, now)
+    expect bench.log.owner == 1 and bench.log.status(rules, now).is_planned == is_planned
+  }
+
+  // It makes no difference that the old order comes again.
+  bench.newcomer.crash()
+  bench.newcomer.obey(order)
+  exchange(edit bench.newcomer, edit bench.log, 5)
+  expect not bench.log.status(rules, 5).is_planned
+}
