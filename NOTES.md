@@ -1,7 +1,10 @@
 # Notes
 
 ## Open questions about the spec
-None.
+- **Does a takeover by a third worker undo a planned move?** Here it does. A task that is down, and
+  has then been moved toward even load, stays with its new owner even if the crashed worker returns
+  with a better copy, unless another move toward even load takes it there. Otherwise the planner would
+  have to fill the gap again. It matters only with a large allowed lag, or under "move at once".
 
 ## Rules that must always hold
 1. A healthy task moves only to a copy within the allowed lag.
@@ -96,8 +99,15 @@ None.
 - A silent owner's task goes to the worker that would have the least to replay, counting the other
   tasks that it's rebuilding, even if that makes the load uneven. A failover that has been ordered
   counts as such a rebuild, until the log reports on it or its worker is given up.
-- A task that is being rebuilt, with more than the allowed lag still to fetch, goes to any copy that
-  is further on, such as the one on a restarted worker's disk.
+- A task that is being rebuilt after a crash or a failover goes to a copy that is further on, if that
+  worker would then have less to replay than the owner has now, counting all that each is rebuilding.
+  Tasks are considered by number, and each goes where there would be least to replay. A tie goes to a
+  staying worker, and then to the lowest number. This needs no slot or warm-up, whatever the allowed
+  lag, and is the same under "move at once".
+- Such a takeover needs a report interval and two round trips. The task stays if its owner will have
+  resumed it by then, or would by then have no more to replay in all than the copy has.
+- A takeover never undoes a planned move, which is one toward even load. If the new owner restarts,
+  its rebuild is one after a crash.
 - A worker that restarts replays the tasks that it still owns from its checkpoint.
 - A commit that was sent before a crash is dropped if the log has already heard from the restarted
   worker, which then processes those inputs again.

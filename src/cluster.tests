@@ -701,3 +701,14 @@ test "however old its copies are, a worker that returns doesn't make the outage 
   helped = Scenario { ..failover(seed, "restart:0@70"), input_rate }
   expect end_of_outage(helped) <= end_of_outage(alone) + alone.policy.handover_time()
 }
+
+test "a task that was moved at once stays, unless its new owner loses what it has replayed" {
+  at = each(none, some(each(8..=20)), some(150))
+  wipe = at.map(tick => "wipe:2@{tick} restart:2@{tick + 1}") else ""
+  var scenario = Scenario { ..scenario_of("join@0 {wipe}"), tasks: 3 }.without_warming()
+  scenario.policy.max_delay = 1
+  var watcher = Watcher.new(scenario)
+  watcher.run((at else 100) + 25)
+  routes = watcher.handovers.map(moved => (moved.from, moved.to))
+  if at is none { expect routes == [(0, 2)] } else { expect routes[..2] == [(0, 2), (2, 0)] }
+}

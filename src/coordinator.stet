@@ -59,7 +59,7 @@ pub fn Coordinator.round(
   claim @budget.now == now or @budget.now == old @budget.now
 
   view = @view(drained, policy, now) else return Map()
-  var plan = Plan.new(view, policy.max_lag)
+  var plan = Plan.new(view, policy.takeover_slack())
   permits = @plan_moves(edit plan, view, policy, now)
 
   var orders = Map.of(view.positions.keys(), id => (id, Orders { sent_at: now, by_task: Map() }))
@@ -71,7 +71,7 @@ pub fn Coordinator.round(
     if view.standing(runner) is :left { continue }
     status = view.tasks[task]
     orders[runner].by_task[task] = Order { bid_for: status.epoch }
-    if status.health is :silent {
+    if status.health is :silent or runner != status.owner {
       @bids[task] = OpenBid {
         move: Move { task, epoch: status.epoch, to: runner },
         ordered_at: now,

@@ -160,12 +160,12 @@ test "a leaver's last move counts as under way, however late the log's next repo
 test "a task that is down doesn't go to a worker that has left, even with the best copy" {
   var coordinator = drain_bench()
   health: Health = each(:silent, :rebuilding(0))
-  tasks: List<Status> = [Status { owner: 0, epoch: 0, health, end: 100, arrived: 100 }]
+  tasks: List<Status> = [Status { owner: 0, epoch: 0, health, end: 9000, arrived: 9000 }]
   coordinator.read_log_report(LogReport { sent_at: 1, tasks })
   coordinator.read_lag_report(LagReport {
     worker: 1,
     sent_at: 1,
-    positions: Map.of_pairs([(0, 100)]),
+    positions: Map.of_pairs([(0, 9000)]),
   })
 
   expect coordinator.round_with(:draining, 5)[1].by_task.has(0)

@@ -53,37 +53,50 @@ fn View.position(self, task: TaskId, worker: WorkerId) -> Size {
   reach
 }
 
-// The worker with the best copy of a task that is being rebuilt, if that's ahead of the owner.
-fn View.better_copy(self, task: TaskId, max_lag: Size) -> WorkerId? {
-  status = @tasks[task]
-  :rebuilding(reach) = status.health else return none
-
-  // A task that has just moved within the allowed lag mustn't go straight back to its old owner.
-  if status.end - reach <= max_lag { return none }
-
-  best = try @positions.keys().min_by(worker => (@lag(task, worker), @is_drained(worker), worker))
-  if @lag(task, best) < status.end - reach { best } else { none }
-}
-
 // The worker that is rebuilding the task, supposing that its open bid has won.
 fn View.rebuilder(self, task: TaskId) -> WorkerId? {
   if @bids.get(task) is some(bid) and bid.is_planned { return bid.move.to }
 
-  status = @tasks[task]
-  match status.health {
+  bidder = @bids.get(task)?.move.to
+  owner = @tasks[task].owner
+  match @tasks[task].health {
     :running => none
-    :rebuilding(_) => status.owner
-    :silent => @bids.get(task)?.move.to
+    :silent => bidder
+    // A takeover is called off if the owner has caught up with the copy.
+    :rebuilding(_) => if bidder is some(to) and @lag(task, to) < @lag(task, owner) {
+      to
+    } else {
+      owner
+    }
   }
 }
 
-// For each worker, how many records it has to replay for all that it's rebuilding.
-type Backlogs { records: Map<WorkerId, Size> }
+// A move toward even load has brought the task to its owner, or may just have taken it away.
+fn View.is_planned(self, task: TaskId) -> Bool {
+  @tasks[task].is_planned or (@bids.get(task) is some(bid) and bid.is_planned)
+}
 
-fn Backlogs.of(view: View) -> Backlogs {
-  var backlogs = Backlogs { records: Map.of(view.positions.keys(), worker => (worker, 0)) }
+// For each worker, how many records it has to replay for all that it's rebuilding.
+type Backlogs {
+  records: Map<WorkerId, Size>,
+  slack: Size,  // how many a worker can replay in the time that a takeover needs
+  nearly_done: Set<TaskId> = Set(),  // These will have resumed by then.
+}
+
+fn Backlogs.of(view: View, slack: Size) -> Backlogs {
+  var rebuilds = List<(Size, TaskId, WorkerId)>()
   for task in 0..view.tasks.size {
-    if view.rebuilder(task) is some(worker) { backlogs.add(view, task, worker) }
+    if view.rebuilder(task) is some(worker) {
+      rebuilds.push((view.lag(task, worker), task, worker))
+    }
+  }
+
+  // This is the order that workers replay in.
+  rebuilds.sort()
+  var backlogs = Backlogs { records: Map.of(view.positions.keys(), worker => (worker, 0)), slack }
+  for (_, task, worker) in rebuilds {
+    backlogs.add(view, task, worker)
+    if backlogs.records[worker] <= slack { backlogs.nearly_done.add(task) }
   }
 
   backlogs
@@ -110,13 +123,28 @@ fn Backlogs.quicker_copy(self, view: View, task: TaskId, from: WorkerId) -> Work
   if @with_task(view, task, best) < @records[from] { best } else { none }
 }
 
+// The same for a rebuild that's under way, which goes on while a takeover is arranged. Without
+// allowing for that, two copies could keep overtaking each other.
+fn Backlogs.taker(self, view: View, task: TaskId, from: WorkerId) -> WorkerId? {
+  if @nearly_done.has(task) { return none }
+
+  best = try @quicker_copy(view, task, from)
+  if @slack + view.lag(task, best) < @records[from] { best } else { none }
+}
+
 // Chooses who should go on with a task's recovery, and counts it there. It's none if none is under
 // way.
-fn Backlogs.place(edit self, view: View, task: TaskId, max_lag: Size) -> WorkerId? {
+fn Backlogs.place(edit self, view: View, task: TaskId) -> WorkerId? {
+  // A rebuild moves only to a copy that's further on, whose worker then has less to replay than the
+  // other had.
+  claim if result is some(to) and view.rebuilder(task) is some(from) and to != from {
+    view.lag(task, to) < view.lag(task, from) and @records[to] < (old @records)[from]
+  }
+
   from = try view.rebuilder(task)
   better = match view.tasks[task].health {
     :silent => @quicker_copy(view, task, from)
-    :rebuilding(_) if view.bids.get(task)?.is_planned != true => view.better_copy(task, max_lag)
+    :rebuilding(_) if not view.is_planned(task) => @taker(view, task, from)
     :rebuilding(_) | :running => return none
   }
 
@@ -193,23 +221,26 @@ spec fn Plan.has_workers_of(self, view: View) -> Bool {
 }
 
 spec fn Plan.leaves_alone(self, view: View, task: TaskId) -> Bool {
-  if view.tasks.get(task) is some(status) and status.health is :running {
+  if view.tasks.get(task) is some(status)
+      and (status.health is :running or (status.health is :rebuilding(_) and status.is_planned)) {
     @runners.get(task) == if view.counts(status.owner) { some(status.owner) } else { none }
   } else {
     true
   }
 }
 
-// Leaves each task where it is, unless its owner has gone silent, or is rebuilding state that
-// another worker has on its disk.
-pub fn Plan.new(view: View, max_lag: Size) -> Plan {
+// Leaves each task where it is, unless its owner has gone silent, or another worker's copy would be
+// rebuilt sooner. `slack` is how many records a worker can replay in the time that a takeover
+// needs.
+pub fn Plan.new(view: View, slack: Size) -> Plan {
   claim result.moves.is_empty()
   claim result.has_workers_of(view)
 
-  // A healthy task is given to nobody but its owner.
+  // A healthy task is given to nobody but its owner, and nor is one that's rebuilt after a planned
+  // move.
   claim every task in 0..view.tasks.size { result.leaves_alone(view, task) }
 
-  var plan = Plan.empty(view), backlogs = Backlogs.of(view), orphans = List<TaskId>()
+  var plan = Plan.empty(view), backlogs = Backlogs.of(view, slack), orphans = List<TaskId>()
   for task, status in view.tasks {
     invariant every done, _ in plan.runners { done < task }
     invariant plan.has_workers_of(view)
@@ -220,7 +251,7 @@ pub fn Plan.new(view: View, max_lag: Size) -> Plan {
       every i in 0..j { orphans[i] < orphans[j] }
     }
 
-    rebuilder = backlogs.place(view, task, max_lag)
+    rebuilder = backlogs.place(view, task)
     if status.health is :silent and rebuilder is none {
       orphans.push(task)
       continue

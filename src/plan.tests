@@ -27,7 +27,7 @@ fn Plan.cheapest_of_all(self, view: View) -> Move? {
 }
 
 fn all_moves(view: View) -> List<(TaskId, WorkerId)> {
-  var plan = Plan.new(view, max_lag: 50)
+  var plan = Plan.new(view, slack: 50)
   var candidates = plan.candidates(view)
   while plan.cheapest_move(view, edit candidates) is some(move) {
     expect plan.is_useful(view, move)
@@ -76,7 +76,7 @@ test "each move is the cheapest, even with ties, and dead or draining workers" (
 
 test "a move is dropped once it has happened, or its worker has gone, or it wouldn't help" {
   view = view_of([0, 0, 0, 1], alive: [0, 1])
-  plan = Plan.new(view, max_lag: 50)
+  plan = Plan.new(view, slack: 50)
   expect plan.is_useful(view, Move { task: 0, epoch: 0, to: 1 })
   expect not plan.is_useful(view, Move { task: 0, epoch: 1, to: 1 })
   expect not plan.is_useful(view, Move { task: 0, epoch: 0, to: 2 })
@@ -86,15 +86,15 @@ test "a move is dropped once it has happened, or its worker has gone, or it woul
 test "a silent owner's task goes to the best copy, even on a busier worker" {
   var view = view_of([0, 0, 9], alive: [0, 1])
   view.tasks[2].health = :silent
-  expect Plan.new(view, max_lag: 50).runners[2] == 1
+  expect Plan.new(view, slack: 50).runners[2] == 1
   view.positions[0][2] = 400
-  expect Plan.new(view, max_lag: 50).runners[2] == 0
+  expect Plan.new(view, slack: 50).runners[2] == 0
 }
 
 test "tasks that have to be rebuilt are spread out, so that they rebuild side by side" {
   var view = view_of([9, 9, 0, 0, 0], alive: [0, 1])
   for task in 0..2 { view.tasks[task].health = :silent }
-  runners = Plan.new(view, max_lag: 50).runners
+  runners = Plan.new(view, slack: 50).runners
   expect runners[0] == 1 and runners[1] == 0
 }
 
@@ -106,7 +106,7 @@ test "a failover that was ordered stands, and counts against its worker" {
   var view = view_of([9, 9], alive: [0, 1])
   for task in 0..2 { view.tasks[task].health = :silent }
   view.order_bid(1, to: 0)
-  runners = Plan.new(view, max_lag: 50).runners
+  runners = Plan.new(view, slack: 50).runners
   expect runners[0] == 1 and runners[1] == 0
 }
 
@@ -114,27 +114,82 @@ test "a failover that was ordered gives way to an owner that is back with its di
   var view = view_of([1], alive: [0, 1])
   view.tasks[0].health = :silent
   view.order_bid(0, to: 0)
-  expect Plan.new(view, max_lag: 50).runners[0] == 0
+  expect Plan.new(view, slack: 50).runners[0] == 0
   view.positions[1][0] = 1
-  expect Plan.new(view, max_lag: 50).runners[0] == 1
+  expect Plan.new(view, slack: 50).runners[0] == 1
 }
 
-test "a long rebuild is given up for a copy that is further on, but a short one isn't" {
-  var view = view_of([0], alive: [0, 1])
-  view.positions[1][0] = 400
-  view.tasks[0].health = :rebuilding(400)
-  expect Plan.new(view, max_lag: 50).runners[0] == 0
-  view.tasks[0].health = :rebuilding(399)
-  expect Plan.new(view, max_lag: 50).runners[0] == 1
+// Worker 0 is rebuilding this many tasks from nothing, and workers 1 and 2 are idle.
+fn rebuilding(tasks: Size) -> View {
+  var view = view_of(List.filled(tasks, 0), alive: [0, 1, 2])
+  for edit status in view.tasks { status.health = :rebuilding(2000) }
+  view
+}
+
+fn View.runners(self) -> List<WorkerId> { Plan.new(self, slack: 50).runners.values() }
+
+test "a rebuild is given up for a copy that is further on, unless that saves next to nothing" {
+  var view = rebuilding(1)
+  view.positions[0][0] = 400
+  view.positions[1][0] = 450
+  expect view.runners() == [0]
+  view.positions[1][0] = 451
+  expect view.runners() == [1]
 
   view.positions[1][0] = 1000
-  view.tasks[0].health = :rebuilding(950)
-  expect Plan.new(view, max_lag: 50).runners[0] == 0
+  view.positions[0][0] = 950
+  expect view.runners() == [0]
+}
+
+test "a rebuild that will be over before a takeover could happen stays, even on a busy worker" {
+  var view = rebuilding(3)
+  view.positions[0] = Map.of_pairs([(0, 970), (1, 980), (2, 0)])
+  view.positions[1] = Map.of_pairs([(0, 1000), (1, 1000)])
+  expect view.runners() == [0, 0, 0]
+  view.positions[0][0] = 969
+  expect view.runners() == [1, 0, 0]
+}
+
+test "tasks are taken over by number, while that leaves less to replay than the owner has" {
+  var view = rebuilding(4)
+  for task in 0..4 { view.positions[1][task] = 100 }
+  expect view.runners() == [1, 1, 0, 0]
+
+  // Each goes where there's least to replay, and not to the best copy.
+  for task in 0..4 { view.positions[2][task] = 60 }
+  expect view.runners() == [1, 2, 1, 0]
+}
+
+test "an idle worker with no better copy takes over nothing" {
+  expect rebuilding(4).runners() == [0, 0, 0, 0]
+}
+
+test "a takeover that was ordered counts, until the owner has caught up with its copy" {
+  var view = rebuilding(2)
+  for task in 0..2 { view.positions[1][task] = 100 }
+  view.order_bid(1, to: 1)
+  expect view.runners() == [0, 1]
+  view.positions[0][1] = 100
+  expect view.runners() == [1, 0]
+}
+
+test "a takeover doesn't undo a planned move, even one that the log has yet to report" {
+  var view = rebuilding(1)
+  view.positions[1][0] = 1000
+  expect view.runners() == [1]
+  if each(false, true) {
+    view.tasks[0].is_planned = true
+  } else {
+    view.order_bid(0, to: 2)
+    view.bids[0].is_planned = true
+  }
+
+  expect view.runners() == [0]
 }
 
 test "a task stays with an owner that only the coordinator can't hear" {
   view = view_of([9, 9], alive: [0])
-  expect Plan.new(view, max_lag: 50).runners.is_empty() and all_moves(view) == []
+  expect Plan.new(view, slack: 50).runners.is_empty() and all_moves(view) == []
 }
 
 test "a task stays with an owner that only the log can't hear" {
@@ -144,13 +199,13 @@ test "a task stays with an owner that only the log can't hear" {
     view.positions[0][task] = 1000
   }
 
-  expect Plan.new(view, max_lag: 50).runners.values() == [0, 0]
+  expect Plan.new(view, slack: 50).runners.values() == [0, 0]
 }
 
 test "with no worker alive there is nothing to plan" {
   var view = view_of([9], alive: [])
   view.tasks[0].health = :silent
-  expect Plan.new(view, max_lag: 50).runners.is_empty() and all_moves(view) == []
+  expect Plan.new(view, slack: 50).runners.is_empty() and all_moves(view) == []
 }
 
 test "a draining worker's tasks are shared among the others, and it takes none" {
@@ -176,7 +231,7 @@ test "a move is dropped once its worker drains, or a draining worker's tasks wil
   move = Move { task: 0, epoch: 0, to: 1 }
   for (draining, is_useful) in [(0, true), (1, false), (2, false)] {
     view = view_of([0, 0, 0, 1, 2, 2], alive: [0, 1, 2], draining: [draining])
-    expect Plan.new(view, max_lag: 50).is_useful(view, move) == is_useful
+    expect Plan.new(view, slack: 50).is_useful(view, move) == is_useful
   }
 }
 
@@ -185,13 +240,13 @@ test "a task that is down goes to a draining worker only if that has less to rep
   view.tasks[0].health = each(:silent, :rebuilding(0))
   view.positions[0][0] = 400
   view.positions[1][0] = 400
-  expect Plan.new(view, max_lag: 50).runners[0] == 1
+  expect Plan.new(view, slack: 50).runners[0] == 1
   view.positions[0][0] = 401
-  expect Plan.new(view, max_lag: 50).runners[0] == 0
+  expect Plan.new(view, slack: 50).runners[0] == 0
 }
 
 test "between two draining workers, a task that is down goes to the emptier" {
   var view = view_of([9, 0], alive: [0, 1], draining: [0, 1])
   view.tasks[0].health = :silent
-  expect Plan.new(view, max_lag: 50).runners[0] == 1
+  expect Plan.new(view, slack: 50).runners[0] == 1
 }

@@ -30,6 +30,10 @@ pub fn Policy.timeout(self) -> Size {
   4 * max(@report_every, @round_trip())
 }
 
+// How many records a worker can replay from its report until another has taken over a rebuild. That
+// needs a round, an order, a bid, and the new owner's first fetch.
+pub fn Policy.takeover_slack(self) -> Size { (@report_every + 2 * @round_trip()) * @replay_rate }
+
 // The policy to compare with: every task moves as soon as the load calls for it, however far behind
 // its new owner is.
 pub fn Policy.without_warming(self) -> Policy {
