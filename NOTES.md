@@ -106,6 +106,8 @@
   lag, and is the same under "move at once".
 - Such a takeover needs a report interval and two round trips. The task stays if its owner will have
   resumed it by then, or would by then have no more to replay in all than the copy has.
+- If the copy is beyond the allowed lag, and the owner has fetched as far, the owner is first told to
+  pause that rebuild. Otherwise the log couldn't be sure that the task is still down.
 - A takeover never undoes a planned move, which is one toward even load. If the new owner restarts,
   its rebuild is one after a crash.
 - A worker that restarts replays the tasks that it still owns from its checkpoint.

@@ -71,11 +71,13 @@ pub fn Coordinator.round(
     if view.standing(runner) is :left { continue }
     status = view.tasks[task]
     orders[runner].by_task[task] = Order { bid_for: status.epoch }
-    if status.health is :silent or runner != status.owner {
-      @bids[task] = OpenBid {
-        move: Move { task, epoch: status.epoch, to: runner },
-        ordered_at: now,
-      }
+    if runner == status.owner and status.health is not :silent { continue }
+
+    // It's a failover or a takeover.
+    @bids[task] = OpenBid { move: Move { task, epoch: status.epoch, to: runner }, ordered_at: now }
+    position = view.blocked_at(task, runner, policy.max_lag) else continue
+    if edit orders.get(status.owner) is some(owners) {
+      owners.by_task[task] = Order { bid_for: status.epoch, give_way_to: position }
     }
   }
 

@@ -71,6 +71,13 @@ fn View.rebuilder(self, task: TaskId) -> WorkerId? {
   }
 }
 
+// The worker's position, if the log would refuse it the task for all that the owner has fetched.
+pub fn View.blocked_at(self, task: TaskId, worker: WorkerId, max_lag: Size) -> Size? {
+  :rebuilding(reach) = @tasks[task].health else return none
+  position = @position(task, worker)
+  if position <= reach and @lag(task, worker) > max_lag { position } else { none }
+}
+
 // A move toward even load has brought the task to its owner, or may just have taken it away.
 fn View.is_planned(self, task: TaskId) -> Bool {
   @tasks[task].is_planned or (@bids.get(task) is some(bid) and bid.is_planned)

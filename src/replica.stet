@@ -12,7 +12,11 @@ pub type Role =
   | running    // It processes input.
 
 // What the coordinator wants of a copy: to warm, to bid for the task, both or neither.
-pub data Order { permit: Permit? = none, bid_for: Epoch? = none }
+pub data Order {
+  permit: Permit? = none,
+  bid_for: Epoch? = none,
+  give_way_to: Size? = none,  // the position of a copy that is to take over this one's rebuild
+}
 
 pub spec fn Order.is_paid_by(self, budget: Budget) -> Bool {
   if @permit is some(permit) { budget.has_issued(permit) } else { true }
@@ -150,13 +154,14 @@ pub fn Replica.request(edit self, policy: Policy, now: Tick) -> Request? {
 
   // The log takes the end of a fetch as the furthest that its sender can be.
   claim if result is some(request) and request.ask is :fetch(start, _, _) {
-    @totals.position <= start
+    @totals.position <= start and @fetched.end() == start
   }
 
   if @asked_at is some(asked_at) and now - asked_at < policy.round_trip() { return none }
 
   ask: Ask = match @role(now) {
     :running => :commit(@next_commit())
+    :restoring if @is_overtaken() => @give_way()
     :restoring => :fetch(@fetched.end(), @room(policy), none)
     :warming => :fetch(@fetched.end(), @room(policy), @bid())
     :idle => :fetch(@fetched.end(), 0, try @bid())
@@ -176,6 +181,17 @@ fn Replica.next_commit(edit self) -> Changes {
   changes = @uncommitted else @totals.process(status.arrived)
   @uncommitted = changes
   changes
+}
+
+fn Replica.is_overtaken(self) -> Bool {
+  @order.give_way_to is some(position) and @totals.position < position
+}
+
+// As far as the log knows, an owner may have replayed all that it has fetched, and even resumed. So
+// this drops the rest and asks for nothing, which shows that the other copy is really further on.
+fn Replica.give_way(edit self) -> Ask {
+  @fetched = Changes.empty(@totals.task, @totals.position)
+  :fetch(@totals.position, 0, none)
 }
 
 fn Replica.bid(self) -> Bid? {

@@ -135,3 +135,23 @@ test "the log tells a planned move from a takeover, until the new owner restarts
   exchange(edit bench.newcomer, edit bench.log, 5)
   expect not bench.log.status(rules, 5).is_planned
 }
+
+test "an owner gives way to a copy that is further on, and stops until it's told to go on" {
+  var bench = Bench.new()
+  bench.newcomer.obey(Order { bid_for: 0 })
+  for now in 25..=26 { exchange(edit bench.newcomer, edit bench.log, now) }
+  expect bench.newcomer.replay(5, now: 26) == 5
+
+  bench.newcomer.obey(Order { give_way_to: 5 })
+  exchange(edit bench.newcomer, edit bench.log, 27)
+  expect bench.log.status(rules, 27).health == :rebuilding(65)
+
+  bench.newcomer.obey(Order { give_way_to: 6 })
+  exchange(edit bench.newcomer, edit bench.log, 28)
+  expect bench.log.status(rules, 28).health == :rebuilding(5)
+  expect bench.newcomer.replay(5, now: 28) == 0
+
+  bench.newcomer.obey(Order {})
+  exchange(edit bench.newcomer, edit bench.log, 29)
+  expect bench.newcomer.replay(5, now: 29) == 5
+}
