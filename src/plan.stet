@@ -88,6 +88,7 @@ type Backlogs {
   records: Map<WorkerId, Size>,
   slack: Size,  // how many a worker can replay in the time that a takeover needs
   nearly_done: Set<TaskId> = Set(),  // These will have resumed by then.
+  holders: Map<TaskId, List<WorkerId>> = Map(),  // for each rebuild, the workers with a copy
 }
 
 fn Backlogs.of(view: View, slack: Size) -> Backlogs {
@@ -104,6 +105,13 @@ fn Backlogs.of(view: View, slack: Size) -> Backlogs {
   for (_, task, worker) in rebuilds {
     backlogs.add(view, task, worker)
     if backlogs.records[worker] <= slack { backlogs.nearly_done.add(task) }
+    backlogs.holders[task] = []
+  }
+
+  for worker, held in view.positions {
+    for task, _ in held {
+      if edit backlogs.holders.get(task) is some(holders) { holders.push(worker) }
+    }
   }
 
   backlogs
@@ -122,7 +130,7 @@ fn Backlogs.add(edit self, view: View, task: TaskId, worker: WorkerId) {
 // least to replay, if that's less than `from` has now.
 fn Backlogs.quicker_copy(self, view: View, task: TaskId, from: WorkerId) -> WorkerId? {
   lag = view.lag(task, from)
-  ahead = view.positions.keys().filter(worker => view.lag(task, worker) < lag)
+  ahead = @holders[task].filter(worker => view.lag(task, worker) < lag)
   best = try ahead.min_by(worker => {
     (@with_task(view, task, worker), view.is_drained(worker), worker)
   })

@@ -40,3 +40,11 @@ start=$(date +%s)
 limit=$((4 * ($(date +%s) - start + 1)))
 timeout "$limit" "$PROGRAM" $size $(seq 69 | awk '{ print "budget:" 25000 - 300 * $1 "@" $1 }') > out ||
   { echo "failed: a falling budget took over $limit seconds"; exit 1; }
+
+# With 3,000 workers, 10,000 long rebuilds take at most a few times as long as none.
+size="--workers 3000 --tasks 30000 --history 100 --input-rate 0 --replay-rate 1 --ticks 300 -q"
+start=$(date +%s)
+"$PROGRAM" $size cut:0@299 > out
+limit=$((4 * ($(date +%s) - start + 1)))
+timeout "$limit" "$PROGRAM" $size $(seq 1000 | sed 's/.*/crash:&@0/') > out ||
+  { echo "failed: 10,000 rebuilds took over $limit seconds"; exit 1; }
