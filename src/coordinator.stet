@@ -23,8 +23,8 @@ pub type Coordinator {
   pub readonly budget: Budget,
   log_report: LogReport? = none,
   lag_reports: Map<WorkerId, LagReport> = Map(),
-  moves: List<Move> = [],  // These are being warmed for.
-  bids: Map<TaskId, OpenBid> = Map(),
+  moves: List<Move> = [],              // These are being warmed for.
+  bids: Map<TaskId, OpenBid> = Map(),  // The log has yet to report on these.
 }
   // It has one budget for good.
   claim every method { @budget.continues(old @budget) }
@@ -59,12 +59,11 @@ pub fn Coordinator.round(
   claim @budget.now == now or @budget.now == old @budget.now
 
   view = @view(drained, policy, now) else return Map()
+  @bids = view.bids
   var plan = Plan.new(view, policy.takeover_slack())
   permits = @plan_moves(edit plan, view, policy, now)
 
   var orders = Map.of(view.positions.keys(), id => (id, Orders { sent_at: now, by_task: Map() }))
-
-  @bids = view.bids
 
   // An owner is told to bid too, which is how it finds its tasks again after a restart.
   for task, runner in plan.runners {
@@ -73,11 +72,11 @@ pub fn Coordinator.round(
     orders[runner].by_task[task] = Order { bid_for: status.epoch }
     if runner == status.owner and status.health is not :silent { continue }
 
-    // It's a failover or a takeover.
+    // It's a failover, or a takeover that the owner may have to make way for.
     @bids[task] = OpenBid { move: Move { task, epoch: status.epoch, to: runner }, ordered_at: now }
     position = view.blocked_at(task, runner, policy.max_lag) else continue
-    if edit orders.get(status.owner) is some(owners) {
-      owners.by_task[task] = Order { bid_for: status.epoch, give_way_to: position }
+    if edit orders.get(status.owner) is some(for_owner) {
+      for_owner.by_task[task] = Order { bid_for: status.epoch, give_way_to: position }
     }
   }
 

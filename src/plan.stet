@@ -245,8 +245,7 @@ spec fn Plan.leaves_alone(self, view: View, task: TaskId) -> Bool {
 }
 
 // Leaves each task where it is, unless its owner has gone silent, or another worker's copy would be
-// rebuilt sooner. `slack` is how many records a worker can replay in the time that a takeover
-// needs.
+// rebuilt sooner. `slack` is the policy's `takeover_slack`.
 pub fn Plan.new(view: View, slack: Size) -> Plan {
   claim result.moves.is_empty()
   claim result.has_workers_of(view)

@@ -11,7 +11,8 @@ pub type Role =
   | restoring  // It owns the task, and has to replay the rest before it can resume.
   | running    // It processes input.
 
-// What the coordinator wants of a copy: to warm, to bid for the task, both or neither.
+// What the coordinator wants of a copy: to warm, to bid for the task or to give way, or none of
+// those.
 pub data Order {
   permit: Permit? = none,
   bid_for: Epoch? = none,
@@ -33,7 +34,7 @@ pub type Replica {
   pub readonly order: Order = Order {},
   status: Status? = none,
   reading: Reading? = none,
-  session: Tick? = none,
+  session: Tick? = none,  // when it first asked, since its worker last started
   asked_at: Tick? = none,
   uncommitted: Changes? = none,
 }
