@@ -12,14 +12,15 @@
 3. There are never more warm-up copies than that tick's budget, however late the orders arrive.
 4. Totals after any move or crash equal those from processing each input once.
 5. Only a task's one owner can add to its change log.
-6. Once the faults stop, every task runs again, the load becomes even and every drain finishes, if a
-   staying worker is working, the budget stays above 0 and a copy can get within the allowed lag.
-   Without those, every task still runs again, if any worker is working.
+6. Once the faults stop, every task runs again, the load becomes even, every drain finishes and tasks
+   stop moving, if a staying worker is working, the budget stays above 0 and a copy can get within the
+   allowed lag. Without those, every task still runs again, if any worker is working.
 7. A change log holds only inputs that have arrived.
 8. A worker that has left owns no task, however late or often its messages arrive.
 9. A healthy task never moves to a draining worker, and a drain never stretches the allowed lag or
    the budget.
-10. A task that is down never waits for the budget, whatever it has been changed to.
+10. A task that is down never waits for the budget to fail over or to reach a better copy, whatever
+    the budget has been changed to.
 
 ## Other rules
 ### Settled by the owner
@@ -36,7 +37,7 @@
   allowed lag a task may never move, though its copy keeps up (`--delay 1 --max-lag 10`).
 - **Should a crashed owner's task always go to the best copy?** Here a worker that's busy rebuilding
   other tasks can be passed over, even for one with no copy. The better copy then takes the task
-  back, which costs 17 more ticks in `join@0 crash:0@140 crash:3@140`. Going straight to the best copy
+  back, which costs 15 more ticks in `join@0 crash:0@140 crash:3@140`. Going straight to the best copy
   would save those, but could pile the rebuilds on one worker.
 - **Does recovery from a crash spend the budget?** No. A warm-up copy is one that replays a task
   which its worker doesn't believe it owns. A task that is down never waits for the budget.
@@ -95,6 +96,8 @@
 - All nodes share one clock. The coordinator and the log server never crash, and change logs are
   never compacted.
 - The timeout is four times the longer of the report interval and a round trip (twice `--delay`).
+- A task that has just resumed becomes healthy only when its first commit reaches the log. Until then
+  a draining worker's bid within the allowed lag can win it, and the story calls a move a takeover.
 - A task is down while its owner is stopped, cut off, silent beyond the timeout or still replaying.
 - A silent owner's task goes to the worker that would have the least to replay, counting the other
   tasks that it's rebuilding, even if that makes the load uneven. A failover that has been ordered
@@ -104,8 +107,8 @@
   Tasks are considered by number, and each goes where there would be least to replay. A tie goes to a
   staying worker, and then to the lowest number. This needs no slot or warm-up, whatever the allowed
   lag, and is the same under "move at once".
-- Such a takeover needs a report interval and two round trips. The task stays if its owner will have
-  resumed it by then, or would by then have no more to replay in all than the copy has.
+- Such a takeover is taken to need a report interval and two round trips. The task stays if its owner
+  will have resumed it by then, or will by then have no more to replay in all than the copy has.
 - If the copy is beyond the allowed lag, and the owner has fetched as far, the owner is first told to
   pause that rebuild. Otherwise the log couldn't be sure that the task is still down.
 - A takeover never undoes a planned move, which is one toward even load. If the new owner restarts,

@@ -54,7 +54,10 @@ Three kinds of node exchange messages, which may be late, lost, repeated or out 
   toward even load that has the least to replay. It pays for each warm-up with an expiring permit
   (src/budget.stet), so the budget holds even if an order to stop never arrives. It has the budget
   events as a timetable (src/timetable.stet), and makes the permits that a lower budget has no room
-  for expire as that begins. When a copy seems close enough, it tells the worker to bid for the task.
+  for expire as that begins. When a copy seems close enough, or says that it's keeping up, it
+  tells the worker to bid for the task. It counts each bid that it has ordered as won, until the log
+  has reported on it. A task that is down needs no permit to fail over, or to be taken over
+  mid-rebuild by a copy that is further on, if that leaves less to replay.
 - **The log server** (src/partition.stet) decides each bid from the real lag, and from then on
   refuses the old owner's commits.
 
@@ -73,7 +76,7 @@ the results are printed rightly. Those are only tested.
 - After every tick, there are no more warm-up copies than that tick's budget, which is the last
   budget event's, or else `--budget`. Any copy that replays counts as one, unless the log's last
   reply named it the owner. This limits warming and not moves: a healthy task can still move under a
-  budget of 0 (see REVIEWS.md).
+  budget of 0 (see NOTES.md).
 - Every copy's totals equal those from processing each input once, up to the point that the copy has
   reached.
 - A healthy task moves only for a bid within the allowed lag, measured as the bid arrives. The log
@@ -101,12 +104,17 @@ the results are printed rightly. Those are only tested.
 **Of the planning** (src/proofs/, src/budget.stet)
 - For any loads, the count of moves from even is the fewest that would do. It's 0 just when the load
   is even, no move lowers it by more than one, and some move lowers it if a staying worker is working.
-- Each move that a plan adds toward even load lowers that count by one, where each task on a draining
-  worker counts as a move. If the load is uneven, a staying worker seems alive, and the plan has so
-  far left every task with its owner, the planner finds such a move.
+- Each new move that a plan adds toward even load lowers that count by one, where each task on a
+  draining worker counts as a move. A move whose bid was already ordered is counted even if it
+  doesn't. If the load is uneven, a staying worker seems alive, and the plan has so far left every
+  task with its owner, the planner finds such a move.
 - Those are the loads that the coordinator expects from its late reports, in one round. That it
-  starts the moves that it finds, and that the real load becomes even, is only tested. In a few runs,
-  tasks circle for ever instead (see NOTES.md).
+  starts the moves that it finds, and that the real load becomes even, is only tested.
+- When a plan takes a rebuild from one worker, it gives it to a copy that the reports show further on,
+  and counts less to replay for that worker than it did for the first. That those counts are right,
+  and that it finds such a copy, is only tested.
+- A plan orders no takeover of a task that the log reports as healthy, or as being rebuilt after a
+  planned move. That the log tells planned moves from the others is only tested.
 - A lower budget cuts a permit short only if other permits fill that budget. Those may belong to
   warm-ups that have just ended, so a warm-up can pause though the budget seems to have room.
 
@@ -119,24 +127,31 @@ for each running task at the end. A failed check stops the program.
 
 - That every task runs again, every drain finishes and the load becomes even, once faults stop.
   Random clusters get joins, crashes, lost disks, cuts and bad networks, with and without drains and
-  budget events, and are checked from outside at every tick. A few runs are known never to become even (see NOTES.md).
+  budget events, and are checked from outside at every tick.
+- That tasks stop moving: under "move at once", no move is wasted once the reports have caught up with
+  the last join or drain.
+- That a copy whose real lag keeps within the allowed lag gets its task, whatever the report interval.
 - That a worker is draining just when the events say so, that one which has left has saved its
   copies and does nothing more, and that its leaving sets off no extra moves.
 - That a lower budget goes to the warm-ups that were chosen first, that a higher one is used from the
   next round, and that a budget event changes nothing before its tick.
-- That a task which is down doesn't wait for the budget. Some runs are known to break this (see
-  REVIEWS.md).
+- That a task which is down soon reaches a better copy, with no budget and any allowed lag, and that
+  under a budget of 0 a worker that returns makes an outage no more than a few ticks longer. Moves
+  toward even load can still lengthen one, as they do under "move at once".
+- That crashed workers' tasks are shared out evenly among workers that have no copies.
 - That a task which resumes has replayed all that the log holds at that very tick.
 - That tasks also recover with a budget of 0, or a lag too tight to meet, and that the load becomes
   even for a spell on a network that keeps losing up to 30% of messages.
-- That a task which is really running counts as healthy, on a network that loses nothing and with no
-  worker just back from a cut, and that no message takes longer than `--delay`.
+- That a task which is really running moves only within the allowed lag, and not to a draining worker
+  unless it has only just resumed, on a network that loses nothing and with no worker just back from a
+  cut. And that no message takes longer than `--delay`.
 - Which copy is warmed or takes over after a crash, that moves off a draining worker come first, and
   the reuse of disks.
 - The printed numbers. On random runs of up to 7 tasks, both columns of the summary, the progress
   table and the lines for moves, leavers and resumes are compared with a second count
   (src/recount.tests). That count shares the nodes with the command, and believes each copy about its
   role. The lines for warm-ups are compared with what the copies did.
-- That a run of 50,000 tasks takes at most a few times as long when workers join or fail or
-  the budget falls, and that 1,000 drains take at most a few times as long as 1,000 joins.
+- That a run of 50,000 tasks takes at most a few times as long when workers join or fail or the budget
+  falls, as does one of 3,000 workers when a third of them crash, and that 1,000 drains take at most a
+  few times as long as 1,000 joins.
 - The command line and the layout of the output.
