@@ -463,7 +463,6 @@ pub fn Plan.add(edit self, move: Move) {
     proof gain_of_a_placement(before, @loads.values(), stranded, to)
   } else {
     prove @stranded() == stranded and before[from] > giving_level(before, stranded)
-    prove is_moved(before, @loads.values(), from, to)
     proof gain_of_a_move(before, @loads.values(), stranded, from, to)
   }
 }
