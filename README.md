@@ -110,11 +110,12 @@ the results are printed rightly. Those are only tested.
   task with its owner, the planner finds such a move.
 - Those are the loads that the coordinator expects from its late reports, in one round. That it
   starts the moves that it finds, and that the real load becomes even, is only tested.
-- When a plan takes a rebuild from one worker, it gives it to a copy that the reports show further on,
-  and counts less to replay for that worker than it did for the first. That those counts are right,
-  and that it finds such a copy, is only tested.
-- A plan orders no takeover of a task that the log reports as healthy, or as being rebuilt after a
-  planned move. That the log tells planned moves from the others is only tested.
+- The choice of a takeover names only a copy that the reports show further on, whose worker it then
+  counts as having less to replay than the other had. That those counts are right, that it finds such
+  a copy, and that the plan follows it, is only tested.
+- Apart from moves toward even load, a plan gives nobody but its owner a task that the log reports as
+  healthy, or as being rebuilt after a planned move. That the log tells planned moves from the others
+  is only tested.
 - A lower budget cuts a permit short only if other permits fill that budget. Those may belong to
   warm-ups that have just ended, so a warm-up can pause though the budget seems to have room.
 
