@@ -1,10 +1,7 @@
 # Notes
 
 ## Open questions about the spec
-- **Does a takeover by a third worker undo a planned move?** Here it does. A task that is down, and
-  has then been moved toward even load, stays with its new owner even if the crashed worker returns
-  with a better copy, unless another move toward even load takes it there. Otherwise the planner would
-  have to fill the gap again. It matters only with a large allowed lag, or under "move at once".
+None.
 
 ## Rules that must always hold
 1. A healthy task moves only to a copy within the allowed lag.
@@ -111,8 +108,8 @@
   will have resumed it by then, or will by then have no more to replay in all than the copy has.
 - If the copy is beyond the allowed lag, and the owner has fetched as far, the owner is first told to
   pause that rebuild. Otherwise the log couldn't be sure that the task is still down.
-- A takeover never undoes a planned move, which is one toward even load. If the new owner restarts,
-  its rebuild is one after a crash.
+- After a planned move, which is one toward even load, no worker takes that rebuild over unless its
+  new owner restarts. Another move toward even load may still move it.
 - A worker that restarts replays the tasks that it still owns from its checkpoint.
 - A commit that was sent before a crash is dropped if the log has already heard from the restarted
   worker, which then processes those inputs again.
