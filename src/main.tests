@@ -8,18 +8,25 @@ const small = "--workers 1 --tasks 2 --history 100 --input-rate 0 --replay-rate 
 
 fn with_tool(scene: fn()) { scenarios.run(main, autostart: false, scene) }
 
-const one_move: [u8] = embed "golden/one_move.txt"
+const goldens = embed "golden/"
+
+fn golden(name: Str) -> Text {
+  (_, output) = goldens.first_where(file => file.0 == "{name}.txt") else panic("no such file")
+  output.utf8_lossy()
+}
+
+// The command succeeds, and prints just what's in this file under golden/.
+fn expect_golden(name: Str, arguments: Str) {
+  expect run_command(arguments) == CommandResult { stdout: golden(name) }
+}
 
 test "it shows what happened, the progress toward even load, and a summary" with scenarios {
-  with_tool(() => {
-    expect run_command("{small} --ticks 24") == CommandResult { stdout: one_move.utf8_lossy() }
-  })
+  with_tool(() => expect_golden("one_move", "{small} --ticks 24"))
 }
 
 test "--quiet leaves out just the list of what happened" with scenarios {
   with_tool(() => {
-    sections =
-      one_move.utf8_lossy().split_text("\n\n").filter(part => not part.contains("happened"))
+    sections = golden("one_move").split_text("\n\n").filter(part => not part.contains("happened"))
     expect run_command("{small} --ticks 24 -q").stdout == sections.join("\n\n")
   })
 }
@@ -32,8 +39,6 @@ test "a crash and a failover are told apart from a move" with scenarios {
     expect output.contains("  23  2 -  ")
   })
 }
-
-const drains = embed "golden/drains/"
 
 test "it shows how a drain goes, with three more rows in the summary" with scenarios {
   (name, arguments) = each(
@@ -58,10 +63,7 @@ test "it shows how a drain goes, with three more rows in the summary" with scena
     ("nowhere_to_go", "drain:0@0 --workers 1 --tasks 2 --delay 1 --ticks 24"),
   )
 
-  (_, output) = drains.first_where(file => file.0 == "{name}.txt") else panic("no such file")
-  with_tool(() => {
-    expect run_command(arguments) == CommandResult { stdout: output.utf8_lossy() }
-  })
+  with_tool(() => expect_golden("drains/{name}", arguments))
 }
 
 test "a draining worker's load is shown in brackets while it's working" with scenarios {
@@ -94,8 +96,6 @@ test "--help lists drain, undrain and budget events" with scenarios {
   })
 }
 
-const budgets = embed "golden/budgets/"
-
 test "it shows how a run goes when its budget changes" with scenarios {
   (name, arguments) = each(
     (
@@ -124,10 +124,7 @@ test "it shows how a run goes when its budget changes" with scenarios {
     ),
   )
 
-  (_, output) = budgets.first_where(file => file.0 == "{name}.txt") else panic("no such file")
-  with_tool(() => {
-    expect run_command(arguments) == CommandResult { stdout: output.utf8_lossy() }
-  })
+  with_tool(() => expect_golden("budgets/{name}", arguments))
 }
 
 test "a budget event is listed, and leaves out the default join" with scenarios {
@@ -256,22 +253,15 @@ test "the printed numbers agree with a second count" (
   })
 }
 
-const recoveries = embed "golden/recoveries/"
-
-fn expect_recovery(name: Str, arguments: Str) {
-  (_, output) = recoveries.first_where(file => file.0 == "{name}.txt") else panic("no such file")
-  expect run_command(arguments) == CommandResult { stdout: output.utf8_lossy() }
-}
-
 test "the tasks of workers that crash a few ticks apart are shared out evenly" with scenarios {
   arguments = "crash:3@50 crash:1@55 --workers 6 --history 8000 --delay 1 --ticks 180"
-  with_tool(() => expect_recovery("crashes_apart", arguments))
+  with_tool(() => expect_golden("recoveries/crashes_apart", arguments))
 }
 
 test "a drain that starts while bids are on their way sets off no circle of moves" with scenarios {
   events = "join@0 drain:1@7 undrain:1@27"
   options = "--workers 2 --tasks 6 --history 100 --max-lag 1000 --budget 4 --report-every 6"
-  with_tool(() => expect_recovery("no_circle", "{events} {options} --delay 1 --ticks 120"))
+  with_tool(() => expect_golden("recoveries/no_circle", "{events} {options} --delay 1 --ticks 120"))
 }
 
 test "a copy gets its task just when its real lag is allowed, whatever the reports say"
@@ -285,7 +275,7 @@ test "a copy gets its task just when its real lag is allowed, whatever the repor
     ("lag_too_tight", "join@0 --workers 2 --tasks 3 --history 2000 --max-lag 19 --ticks 120"),
   )
 
-  with_tool(() => expect_recovery(name, "{arguments} --report-every 10 --delay 1"))
+  with_tool(() => expect_golden("recoveries/{name}", "{arguments} --report-every 10 --delay 1"))
 }
 
 test "a rebuild goes to a better copy just when that helps, and undoes no move" with scenarios {
@@ -304,5 +294,5 @@ test "a rebuild goes to a better copy just when that helps, and undoes no move" 
     ),
   )
 
-  with_tool(() => expect_recovery(name, "{arguments} --delay 1"))
+  with_tool(() => expect_golden("recoveries/{name}", "{arguments} --delay 1"))
 }
