@@ -24,6 +24,16 @@ test "it shows what happened, the progress toward even load, and a summary" with
   with_tool(() => expect_golden("one_move", "{small} --ticks 24"))
 }
 
+test "with no arguments, a fourth worker joins three busy ones" with scenarios {
+  with_tool(() => expect_golden("default", ""))
+}
+
+test "a seed gives the same run on a network that loses and repeats messages" with scenarios {
+  events = "join@0 crash:1@60 restart:1@130"
+  options = "--tasks 6 --history 2000 --loss 20 --duplicates 20 --seed 7 --ticks 300"
+  with_tool(() => expect_golden("bad_network", "{events} {options}"))
+}
+
 test "--quiet leaves out just the list of what happened" with scenarios {
   with_tool(() => {
     sections = golden("one_move").split_text("\n\n").filter(part => not part.contains("happened"))
@@ -61,6 +71,10 @@ test "it shows how a drain goes, with three more rows in the summary" with scena
       "join@0 drain:1@27 --workers 1 --tasks 2 --history 2000 --delay 1 --ticks 60",
     ),
     ("nowhere_to_go", "drain:0@0 --workers 1 --tasks 2 --delay 1 --ticks 24"),
+    (
+      "last_worker_leaves",
+      "join@0 crash:0@5 drain:1@6 undrain:1@60 --workers 1 --tasks 2 --history 2000 --delay 1 --ticks 120 -q",
+    ),
   )
 
   with_tool(() => expect_golden("drains/{name}", arguments))
@@ -171,6 +185,7 @@ test "a wrong command line exits with 2, and says why" with scenarios {
     ("--loss 101", "--loss must be 0 to 100 (see --help)"),
     ("join@600", "join@600: the run has ended by then"),
     ("crash:3@1", "crash:3@1: there is no such worker by then (they are numbered from 0)"),
+    ("crash:3@5 join@6", "crash:3@5: there is no such worker by then (they are numbered from 0)"),
     (
       "drain:1@5 crash:1@8 restart:1@9 drain:1@300",
       "drain:1@300: the worker is already in that state",
@@ -292,7 +307,25 @@ test "a rebuild goes to a better copy just when that helps, and undoes no move" 
       "planned_move_stands",
       "join@0 --workers 1 --tasks 2 --history 8000 --max-lag 20000 --ticks 72",
     ),
+    (
+      "only_the_failover_is_taken_over",
+      "crash:0@20 join@60 restart:0@100 --workers 2 --tasks 3 --max-lag 50000 --ticks 240",
+    ),
+    (
+      "owner_gives_way",
+      "crash:1@5 restart:1@17 --workers 2 --tasks 12 --history 20 --input-rate 1 --replay-rate 10 --max-lag 0 --budget 0 --report-every 1 --ticks 60",
+    ),
   )
 
   with_tool(() => expect_golden("recoveries/{name}", "{arguments} --delay 1"))
+}
+
+test "a worker that comes back warms from its copies, unless its disk was lost" with scenarios {
+  (name, events) = each(
+    ("return_after_a_cut", "cut:1@20 heal:1@100"),
+    ("return_after_a_wipe", "wipe:1@20 restart:1@100"),
+  )
+
+  options = "--workers 2 --tasks 4 --history 2000 --delay 1 --ticks 180"
+  with_tool(() => expect_golden("recoveries/{name}", "{events} {options}"))
 }
