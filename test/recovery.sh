@@ -1,20 +1,7 @@
 #!/bin/sh
 # Runs the built program, $PROGRAM, to see that outages are short and that moves finish.
 set -eu
-
-run() {
-  arguments="$*"
-  "$PROGRAM" "$@" > out
-}
-
-# Prints a number from the summary's line that has this label: the first, or else column $2.
-measure() {
-  sed -n "s/^$1  *//p" out | tr -d , | awk -v column="${2:-1}" '{ print $column }'
-}
-
-check() {
-  [ "$@" ] || { echo "failed: $*, in the run $arguments"; cat out; exit 1; }
-}
+. "$(dirname "$0")/helpers.sh"
 
 # Prints how many tasks failed over to each worker that got any.
 split() {
