@@ -30,7 +30,7 @@ pub fn Scenario.without_warming(self) -> Scenario {
 // The budget that the last such event up to this tick gave, or else the one at the start.
 spec fn budget_at(first: Size, events: [Event], tick: Int) -> Size {
   last = events.last() else return first
-  if last.change is :budget(limit) and last.at <= tick { return limit }
+  if last.kind is :budget(limit) and last.at <= tick { return limit }
   budget_at(first, events[..events.size - 1], tick)
 }
 
@@ -43,7 +43,7 @@ fn Scenario.timetable(self) -> Timetable {
 
   var timetable = Timetable.new(@policy.budget)
   for event in @script.events {
-    if event.change is :budget(limit) { timetable.set_from(event.at, limit) }
+    if event.kind is :budget(limit) { timetable.set_from(event.at, limit) }
   }
 
   timetable
@@ -97,7 +97,7 @@ pub data Step {
   handovers: List<Handover> = [],
   leavers: List<WorkerId> = [],
   warmed: Size = 0,
-  restored: Size = 0,
+  rebuilt: Size = 0,
 }
 
 pub type Cluster {
@@ -225,7 +225,7 @@ pub fn Cluster.step(edit self) -> Step {
 }
 
 fn Cluster.apply(edit self, event: Event) {
-  match event.change {
+  match event.kind {
     :join => {
       @workers.push(Worker.new(@workers.size, []))
       @machines.push(Machine {})
@@ -306,7 +306,7 @@ fn Cluster.serve(edit self, request: Request, edit step: Step) {
 fn Cluster.run_worker(edit self, id: WorkerId, edit step: Step) {
   work = @workers[id].step(@scenario.policy, @now)
   step.warmed += work.warmed
-  step.restored += work.restored
+  step.rebuilt += work.rebuilt
   for request in work.requests { @send(:request(request)) }
   if work.report is some(report) { @send(:lag_report(report)) }
 }

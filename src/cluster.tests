@@ -50,7 +50,7 @@ fn Cluster.positions(self) -> List<Map<TaskId, Size>> {
 // Whether the worker crashed too recently for all that it had sent to have arrived.
 fn Cluster.has_just_crashed(self, id: WorkerId) -> Bool {
   @scenario.script.events.any(event => {
-    event.change is :on(worker, :crash | :wipe)
+    event.kind is :on(worker, :crash | :wipe)
       and worker == id
       and 0 < @now - event.at <= @scenario.policy.max_delay
   })
@@ -70,11 +70,11 @@ fn Watcher.step(edit self) {
   was_ready = List.filled_by(tasks, task => @cluster.is_ready(task))
   step = @cluster.step()
   @handovers.extend(step.handovers)
-  @replayed += step.warmed + step.restored
+  @replayed += step.warmed + step.rebuilt
   @warmed += step.warmed
 
   for event in step.events {
-    if event.change is :budget(limit) { @budget = limit }
+    if event.kind is :budget(limit) { @budget = limit }
   }
 
   expect @cluster.warming_copies().size <= @budget
@@ -84,7 +84,7 @@ fn Watcher.step(edit self) {
   // Unless messages are lost, a task that was really running always counts as healthy. One that has
   // just come back on the network may not have been heard yet.
   is_reliable = @cluster.scenario.faults.loss == 0
-    and not @cluster.scenario.script.events.any(event => event.change is :on(_, :heal))
+    and not @cluster.scenario.script.events.any(event => event.kind is :on(_, :heal))
 
   for moved in step.handovers {
     end = @cluster.partitions[moved.task].changes.end()
@@ -130,9 +130,9 @@ fn Watcher.step(edit self) {
 fn Watcher.follow_drains(edit self, step: Step, before: [Map<TaskId, Size>]) {
   var wiped = Set<WorkerId>()
   for event in step.events {
-    if event.change is :on(id, :wipe) { wiped.add(id) }
-    if event.change is :on(id, :drain) { @drained.add(id) }
-    if event.change is :on(id, :undrain) {
+    if event.kind is :on(id, :wipe) { wiped.add(id) }
+    if event.kind is :on(id, :drain) { @drained.add(id) }
+    if event.kind is :on(id, :undrain) {
       _ = @drained.swap_remove(id)
       _ = @gone.swap_remove(id)
     }
@@ -393,7 +393,7 @@ test "drains move the drained workers' tasks once each, and no others" (
   leaving: Leaving,
 ) {
   set_time_limit(120s)
-  events: List<Event> = List.filled_by(leaving, id => Event { at: 30, change: :on(id, :drain) })
+  events: List<Event> = List.filled_by(leaving, id => Event { at: 30, kind: :on(id, :drain) })
   var scenario = Scenario {
     ..scenario_of(""),
     script: Script.new(5, 1000, events),
@@ -478,7 +478,7 @@ fn course_of(scenario: Scenario, ticks: Size) -> List<(Step, List<(TaskId, Worke
 test "a budget event changes nothing before its tick" (seed: Int, at: Early, limit: Few) {
   set_time_limit(120s)
   scenario = each_scenario(seed, calm_from: 300, ticks: 400)
-  changed = with_events(scenario, [Event { at, change: :budget(limit) }])
+  changed = with_events(scenario, [Event { at, kind: :budget(limit) }])
   expect course_of(changed, at) == course_of(scenario, at)
 }
 
@@ -489,10 +489,7 @@ test "a budget event that's undone at its own tick changes nothing" (
 ) {
   set_time_limit(120s)
   scenario = each_scenario(seed, calm_from: 300, ticks: 400)
-  events = [
-    Event { at, change: :budget(limit) },
-    Event { at, change: :budget(scenario.policy.budget) },
-  ]
+  events = [Event { at, kind: :budget(limit) }, Event { at, kind: :budget(scenario.policy.budget) }]
 
   expect course_of(with_events(scenario, events), 400) == course_of(scenario, 400)
 }
@@ -513,7 +510,7 @@ test "however crashes and reports fall, no worker gets two more rebuilds than an
   set_time_limit(120s)
   crashes = [some(0), second_crash].filter_map(after => after)
   events: List<Event> =
-    List.filled_by(crashes.size, id => { Event { at: 20 + crashes[id], change: :on(id, :crash) } })
+    List.filled_by(crashes.size, id => { Event { at: 20 + crashes[id], kind: :on(id, :crash) } })
 
   // Nobody has a copy, and replay is too slow for any rebuild to get far.
   workers = crashes.size + survivors
@@ -548,7 +545,7 @@ test "once the last change of workers is known, every move brings the load close
     at += rng.below(2 * report_every + max_delay)
     action: Action = if is_drained { :undrain } else { :drain }
     is_join = rng.chance(0.5)
-    events.push(Event { at, change: if is_join { :join } else { :on(1, action) } })
+    events.push(Event { at, kind: if is_join { :join } else { :on(1, action) } })
     if not is_join { is_drained = not is_drained }
   }
 

@@ -12,12 +12,12 @@ pub table Action | story: Str {
   undrain        | "is back in service"
 }
 
-pub type Change = join | on(worker: WorkerId, action: Action) | budget(Count)
-pub data Event { at: Tick, change: Change }
+pub type EventKind = join | on(worker: WorkerId, action: Action) | budget(Count)
+pub data Event { at: Tick, kind: EventKind }
 
 pub Event is Shown {
   fn text(self) -> Text {
-    match @change {
+    match @kind {
       :join => "join@{@at}"
       :on(worker, action) => "{action.name}:{worker}@{@at}"
       :budget(limit) => "budget:{limit}@{@at}"
@@ -31,13 +31,13 @@ pub Event is FromText {
   fn read(text: Str) -> Event? {
     (what, tick) = text.cut('@')
     at = try read_size(try tick)
-    if what == "join" { return Event { at, change: :join } }
+    if what == "join" { return Event { at, kind: :join } }
 
     (name, digits) = what.cut(':')
     number = try read_size(try digits)
-    if name == "budget" { return Event { at, change: :budget(try Count.of(number)) } }
+    if name == "budget" { return Event { at, kind: :budget(try Count.of(number)) } }
 
-    Event { at, change: :on(number, try Action.from_name(name)) }
+    Event { at, kind: :on(number, try Action.from_name(name)) }
   }
 }
 
@@ -90,10 +90,10 @@ pub type Script {
     every i in 0..j { @events[i].at <= @events[j].at }
   }
 
-pub fn Script.has_drain(self) -> Bool { @events.any(event => event.change is :on(_, :drain)) }
+pub fn Script.has_drain(self) -> Bool { @events.any(event => event.kind is :on(_, :drain)) }
 
 pub fn Script.without_budgets(self) -> Script {
-  Script { ..self, events: @events.filter(event => event.change is not :budget(_)) }
+  Script { ..self, events: @events.filter(event => event.kind is not :budget(_)) }
 }
 
 // Events at the same tick keep the order that they're given in.
@@ -102,7 +102,7 @@ pub fn Script.new(workers: Size, ticks: Size, events: [Event]) -> Script {
   var machines = List.filled(workers, Machine {})
   for event in script.events {
     if event.at >= ticks { fail BadEvent { event, reason: :too_late } }
-    match event.change {
+    match event.kind {
       :join => machines.push(Machine {})
       :on(worker, action) => {
         machine = machines.get(worker) else fail BadEvent { event, reason: :no_such_worker }

@@ -12,7 +12,7 @@ test "other text isn't an event" {
 
 test "a budget has the range of --budget" {
   limit: Count = each(0, 10_000_000)
-  expect Event.read("budget:{limit}@5") == Event { at: 5, change: :budget(limit) }
+  expect Event.read("budget:{limit}@5") == Event { at: 5, kind: :budget(limit) }
   text = each("budget:10000001@5", "budget:-1@5", "budget:@5", "budget@5", "budget:x@5", "budget:1")
   expect Event.read(text) is none
 }

@@ -36,7 +36,7 @@ data Options {
 Options is cli.Cli { events as "EVENT", quiet as "-q --quiet" }
 
 fn Options.scenario(self) -> Scenario {
-  given: List<Event> = if @events.is_empty() { [Event { at: 0, change: :join }] } else { @events }
+  given: List<Event> = if @events.is_empty() { [Event { at: 0, kind: :join }] } else { @events }
   Scenario {
     script: Script.new(@workers, @ticks, given),
     tasks: @tasks,

@@ -240,12 +240,12 @@ test "the printed numbers agree with a second count" (
 
   // With no events, the command adds a join.
   if scenario.script.events.is_empty() {
-    scenario.script = Script.new(scenario.script.workers, ticks, [Event { at: 0, change: :join }])
+    scenario.script = Script.new(scenario.script.workers, ticks, [Event { at: 0, kind: :join }])
   }
 
   warm = Recount.of(scenario)
   unlimited = Policy { ..scenario.policy, max_lag: 1_000_000, budget: 1_000_000 }
-  others = scenario.script.events.filter(event => event.change is not :budget(_))
+  others = scenario.script.events.filter(event => event.kind is not :budget(_))
   script = Script.new(scenario.script.workers, ticks, others)
   cold = Recount.of(Scenario { ..scenario, script, policy: unlimited }).summary()
   var totals = List<Text>()

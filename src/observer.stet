@@ -10,7 +10,7 @@ const sample_count = 12
 
 pub type Happening =
   | joins(WorkerId)
-  | suffers(WorkerId, Action)
+  | undergoes(WorkerId, Action)
   | budget_becomes(Size)
   | warms(task: TaskId, worker: WorkerId, lag: Size)
   | moves(Handover)
@@ -36,7 +36,7 @@ pub data Outcome {
   downtime: Size = 0,  // ticks that tasks were down, added up over the tasks
   longest_outage: Size = 0,
   warmed: Size = 0,
-  restored: Size = 0,
+  rebuilt: Size = 0,
   most_warming: Size = 0,
   even_since: Tick? = none,  // This is none if the load isn't even at the end.
   processed: Size = 0,
@@ -94,13 +94,13 @@ fn Observer.tell(edit self, at: Tick, take happening: Happening) {
 
 fn Observer.note_step(edit self, step: Step) {
   for event in step.events {
-    match event.change {
+    match event.kind {
       :join => {
         @tell(step.at, :joins(@warmed_at.size))
         @warmed_at.push(Map())
       }
       :on(worker, action) => {
-        @tell(step.at, :suffers(worker, action))
+        @tell(step.at, :undergoes(worker, action))
         match action {
           :crash | :wipe => @warmed_at[worker].clear()
           :drain => @draining_since[worker] = step.at
@@ -129,7 +129,7 @@ fn Observer.note_step(edit self, step: Step) {
 
   @outcome.handovers.extend(step.handovers)
   @outcome.warmed += step.warmed
-  @outcome.restored += step.restored
+  @outcome.rebuilt += step.rebuilt
 }
 
 // Returns how many copies are warming.
@@ -205,7 +205,7 @@ fn Observer.watch_load(edit self, world: Cluster, at: Tick, warming: Size, down:
 
   ticks = world.scenario.script.ticks
   if at % ticks.ceil_div(sample_count) == 0 or at == ticks - 1 {
-    replayed = @outcome.warmed + @outcome.restored
+    replayed = @outcome.warmed + @outcome.rebuilt
     drained = Set.of(world.drained().keys())
     @outcome.samples.push(Sample { at, loads, drained, moves_needed, warming, down, replayed })
   }

@@ -23,14 +23,14 @@ test "a quiet run is even from the start, and has no story" {
 }
 
 test "a warm move replays the history once, and costs one tick of downtime" {
-  outcome = outcome_of([Event { at: 10, change: :join }])
+  outcome = outcome_of([Event { at: 10, kind: :join }])
   [(10, :joins(1)), (12, :warms(0, 1, 1000)), (moved_at, :moves(moved)), ..] = outcome.story else {
     panic("the story begins otherwise")
   }
 
   expect moved == Handover { task: 0, from: 0, to: 1, lag: 0, health: :running }
   expect outcome.story[3..] == [(moved_at, :evens_out), (moved_at + 1, :resumes(0, 1, 1))]
-  expect outcome.warmed == 1000 and outcome.restored == 0 and outcome.most_warming == 1
+  expect outcome.warmed == 1000 and outcome.rebuilt == 0 and outcome.most_warming == 1
   expect outcome.downtime == 1 and outcome.even_since == moved_at and outcome.totals_checked == 3
 }
 
@@ -39,7 +39,7 @@ test "a task whose messages are all lost is down once the timeout has passed" {
 }
 
 test "an outage that never ends is counted up to the end" {
-  outcome = outcome_of([Event { at: 100, change: :on(0, :crash) }])
+  outcome = outcome_of([Event { at: 100, kind: :on(0, :crash) }])
   expect outcome.downtime == 2 * 20 and outcome.longest_outage == 20
   expect outcome.even_since is none and outcome.totals_checked == 0
   expect outcome.samples.last()
@@ -50,7 +50,7 @@ data Snapshot { step: Step, warming: List<(TaskId, WorkerId)> }
 
 // Whether the copy's worker crashed or left at this tick, or was handed the task.
 fn Snapshot.ends_warm_up(self, task: TaskId, worker: WorkerId) -> Bool {
-  @step.events.any(event => event.change is :on(id, :crash | :wipe) and id == worker)
+  @step.events.any(event => event.kind is :on(id, :crash | :wipe) and id == worker)
     or @step.leavers.has(worker)
     or @step.handovers.any(moved => moved.task == task and moved.to == worker)
 }

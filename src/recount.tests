@@ -34,7 +34,7 @@ pub type Recount {
   takeovers: Size = 0,
   outages: List<Size> = [],  // These have ended.
   warmed: Size = 0,
-  restored: Size = 0,
+  rebuilt: Size = 0,
   most_warming: Size = 0,
   even_from: Tick = 0,
   pub readonly story: List<Text> = [],     // just the moves, the leavers and the resumes
@@ -72,7 +72,7 @@ fn Recount.tick(edit self, now: Tick) {
     if was.role is :running { continue }
     gain = max(seen.position - was.position, 0)
     role = last_roles.get(key) else seen.role
-    if role is :warming { @warmed += gain } else { @restored += gain }
+    if role is :warming { @warmed += gain } else { @rebuilt += gain }
   }
 
   for id in 0..@tasks.size { @time_outage(id, after, now) }
@@ -84,13 +84,13 @@ fn Recount.tick(edit self, now: Tick) {
 
   loads = List.filled_by(@worker_count, id => @shown_load(id))
   down = @tasks.count(task => task.down_for > 0)
-  replayed = (@warmed + @restored).with_commas()
+  replayed = (@warmed + @rebuilt).with_commas()
   distance = if moves == 0 { "even" } else { "{moves}" }
   @progress.push("{now} {loads.join(" ")} {warming} {down} {replayed} {distance}")
 }
 
 fn Recount.note(edit self, event: Event) {
-  match event.change {
+  match event.kind {
     :join => @worker_count += 1
     :on(id, :crash | :wipe) => _ = @stopped.add(id)
     :on(id, :restart) => _ = @stopped.swap_remove(id)
@@ -238,7 +238,7 @@ pub fn Recount.summary(self) -> List<(Text, Size?)> {
     ("downtime, in ticks summed over tasks", outages.sum()),
     ("longest outage, in ticks", outages.max()),
     ("records replayed in the background", @warmed),
-    ("records replayed while down", @restored),
+    ("records replayed while down", @rebuilt),
     ("moves of healthy tasks", @healthy_lags.size),
     ("largest lag at such a move", @healthy_lags.max()),
     ("takeovers of tasks that were down", @takeovers),
@@ -249,7 +249,7 @@ pub fn Recount.summary(self) -> List<(Text, Size?)> {
     ("totals checked and found right", @outages.size + running),
   ]
 
-  if scenario.script.events.any(event => event.change is :on(_, :drain)) {
+  if scenario.script.events.any(event => event.kind is :on(_, :drain)) {
     rows.push(("drains finished", @drain_times.size))
     rows.push(("longest finished drain, in ticks", @drain_times.max()))
     rows.push(("workers still draining", @draining_since.size))

@@ -6,10 +6,10 @@ import ./policy { Policy, Tick, WorkerId }
 import ./totals { Changes, Totals }
 
 pub type Role =
-  | idle       // It only keeps the state that it has.
-  | warming    // It replays the log while another worker runs the task.
-  | restoring  // It owns the task, and has to replay the rest before it can resume.
-  | running    // It processes input.
+  | idle        // It only keeps the state that it has.
+  | warming     // It replays the log while another worker runs the task.
+  | rebuilding  // It owns the task, and has to replay the rest before it can resume.
+  | running     // It processes input.
 
 // What the coordinator wants of a copy: to warm, to bid for the task or to give way, or none of
 // those.
@@ -85,13 +85,13 @@ pub fn Replica.role(self, now: Tick) -> Role {
   claim (result is :warming) == (@status?.owner != @worker and @is_permitted(now))
 
   // The owner's copy runs once it has replayed all that the log held at its last reply.
-  claim (result is :running | :restoring) == (@status?.owner == @worker)
+  claim (result is :running | :rebuilding) == (@status?.owner == @worker)
   claim if @status is some(status) and status.owner == @worker {
     (result is :running) == (@totals.position >= status.end)
   }
 
   if @status is some(status) and status.owner == @worker {
-    return if @totals.position < status.end { :restoring } else { :running }
+    return if @totals.position < status.end { :rebuilding } else { :running }
   }
 
   slot = Slot { task: @totals.task, worker: @worker }
@@ -162,8 +162,8 @@ pub fn Replica.request(edit self, policy: Policy, now: Tick) -> Request? {
 
   ask: Ask = match @role(now) {
     :running => :commit(@next_commit())
-    :restoring if @is_overtaken() => @give_way()
-    :restoring => :fetch(@fetched.end(), @room(policy), none)
+    :rebuilding if @is_overtaken() => @give_way()
+    :rebuilding => :fetch(@fetched.end(), @room(policy), none)
     :warming => :fetch(@fetched.end(), @room(policy), @bid())
     :idle => :fetch(@fetched.end(), 0, try @bid())
   }

@@ -57,7 +57,7 @@ test "a new owner resumes only after the last record, and the old one then stops
   expect bench.newcomer.replay(30, now: 2) == 30
   exchange(edit bench.newcomer, edit bench.log, 3)
   expect bench.newcomer.replay(9, now: 3) == 9
-  expect bench.newcomer.role(3) == :restoring
+  expect bench.newcomer.role(3) == :rebuilding
   expect bench.newcomer.replay(9, now: 4) == 1
   expect bench.newcomer.role(4) == :running
   expect bench.newcomer.totals.by_key == bench.owner.totals.by_key

@@ -34,7 +34,7 @@ pub fn story(outcome: Outcome) -> Text {
 fn describe(happening: Happening) -> Text {
   match happening {
     :joins(worker) => "worker {worker} joins"
-    :suffers(worker, action) => "worker {worker} {action.story}"
+    :undergoes(worker, action) => "worker {worker} {action.story}"
     :budget_becomes(limit) => "the budget becomes {limit.with_commas()}"
     :warms(task, worker, lag) => "task {task} warms on worker {worker}, {lag.with_commas()} behind"
     :moves(handover) => describe_handover(handover)
@@ -88,7 +88,7 @@ table Measure    | label: Str {
   downtime       | "downtime, in ticks summed over tasks"
   longest_outage | "longest outage, in ticks"
   warmed         | "records replayed in the background"
-  restored       | "records replayed while down"
+  rebuilt        | "records replayed while down"
   healthy_moves  | "moves of healthy tasks"
   largest_lag    | "largest lag at such a move"
   other_moves    | "takeovers of tasks that were down"
@@ -108,7 +108,7 @@ fn measure(outcome: Outcome, which: Measure) -> Size? {
     :downtime => outcome.downtime
     :longest_outage => outcome.longest_outage
     :warmed => outcome.warmed
-    :restored => outcome.restored
+    :rebuilt => outcome.rebuilt
     :healthy_moves => healthy.size
     :largest_lag => healthy.map(handover => handover.lag).max()
     :other_moves => outcome.handovers.size - healthy.size

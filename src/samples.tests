@@ -19,17 +19,17 @@ fn random_events(edit rng: random.Rng, workers: Size, ticks: Tick) -> List<Event
     action = actions[rng.below(actions.size)]
     if machines.size < 5 and rng.chance(0.2) {
       machines.push(Machine {})
-      events.push(Event { at, change: :join })
+      events.push(Event { at, kind: :join })
     } else if machines[id].after(action) is some(after) {
       machines[id] = after
-      events.push(Event { at, change: :on(id, action) })
+      events.push(Event { at, kind: :on(id, action) })
     }
 
     at += rng.below(if rng.chance(0.5) { 4 } else { 40 })
   }
 
-  if not machines[0].is_up { events.push(Event { at: ticks, change: :on(0, :restart) }) }
-  if not machines[0].is_connected { events.push(Event { at: ticks, change: :on(0, :heal) }) }
+  if not machines[0].is_up { events.push(Event { at: ticks, kind: :on(0, :restart) }) }
+  if not machines[0].is_connected { events.push(Event { at: ticks, kind: :on(0, :heal) }) }
   events
 }
 
@@ -68,17 +68,15 @@ fn with_drains(scenario: Scenario, calm_from: Tick) -> Scenario {
   var at = rng.below(20)
   while at < calm_from {
     id = rng.below(
-      script.workers + script.events.count(event => event.change is :join and event.at <= at)
+      script.workers + script.events.count(event => event.kind is :join and event.at <= at)
     )
     action: Action = if drained.has(id) { :undrain } else { :drain }
     if action is :drain { drained.add(id) } else { _ = drained.swap_remove(id) }
-    events.push(Event { at, change: :on(id, action) })
+    events.push(Event { at, kind: :on(id, action) })
     at += rng.below(if rng.chance(0.4) { 4 } else { 80 })
   }
 
-  if drained.has(0) {
-    events.push(Event { at: calm_from, change: :on(0, :undrain) })
-  }
+  if drained.has(0) { events.push(Event { at: calm_from, kind: :on(0, :undrain) }) }
 
   with_events(scenario, events)
 }
@@ -87,11 +85,11 @@ fn with_drains(scenario: Scenario, calm_from: Tick) -> Scenario {
 pub fn with_budgets(scenario: Scenario, calm_from: Tick, last: Count) -> Scenario {
   var rng = random.new(scenario.seed ^ 1), events = List<Event>(), at = rng.below(20)
   while at < calm_from {
-    events.push(Event { at, change: :budget(rng.below(5)) })
+    events.push(Event { at, kind: :budget(rng.below(5)) })
     at += rng.below(if rng.chance(0.5) { 4 } else { 60 })
   }
 
-  with_events(scenario, events + [Event { at: calm_from, change: :budget(last) }])
+  with_events(scenario, events + [Event { at: calm_from, kind: :budget(last) }])
 }
 
 pub fn with_events(scenario: Scenario, more: [Event]) -> Scenario {

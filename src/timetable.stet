@@ -1,9 +1,9 @@
 // How many warm-up copies there may be at each tick of a run.
 import ./policy { Tick }
 
-pub data Change { at: Tick, limit: Size }
+pub data LimitChange { at: Tick, limit: Size }
 
-pub type Timetable { first: Size, pub readonly changes: List<Change> = [] }
+pub type Timetable { first: Size, pub readonly changes: List<LimitChange> = [] }
   claim every j in 0..@changes.size {
     every i in 0..j { @changes[i].at < @changes[j].at }
   }
@@ -21,7 +21,7 @@ pub fn Timetable.set_from(edit self, at: Tick, limit: Size) {
   }
 
   @changes.truncate(@changes.partition_point(change => change.at < at))
-  @changes.push(Change { at, limit })
+  @changes.push(LimitChange { at, limit })
 }
 
 // How many of the changes have happened by this tick.

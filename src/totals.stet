@@ -5,18 +5,18 @@
 import ./inputs { Key, TaskId, input_at, key_count, total_after }
 
 // What one input did: it gave this key this new total.
-data Change { key: Key, total: Int }
+data Record { key: Key, total: Int }
 
-spec fn is_change_at(change: Change, task: TaskId, offset: Int) -> Bool {
+spec fn is_record_at(record: Record, task: TaskId, offset: Int) -> Bool {
   0 <= offset < 1 << 56
-    and change.key == input_at(task, offset).key
-    and change.total == total_after(task, change.key, offset + 1)
+    and record.key == input_at(task, offset).key
+    and record.total == total_after(task, record.key, offset + 1)
 }
 
 // A run of consecutive records from a task's change log. Each input makes one record, so an offset
 // in the log is also an offset in the input.
-pub type Changes { pub readonly task: TaskId, pub readonly start: Size, records: List<Change> }
-  claim every at, change in @records { is_change_at(change, @task, @start + at) }
+pub type Changes { pub readonly task: TaskId, pub readonly start: Size, records: List<Record> }
+  claim every at, record in @records { is_record_at(record, @task, @start + at) }
 
 pub fn Changes.empty(task: TaskId, start: Size) -> Changes { Changes { task, start, records: [] } }
 
@@ -53,13 +53,13 @@ pub fn Totals.process(self, end: Size) -> Changes {
   require @position <= end
   claim result.task == @task and result.start == @position and result.end() == end
 
-  var by_key = @by_key, records = List<Change>()
+  var by_key = @by_key, records = List<Record>()
   for offset in @position..end {
     invariant every key in 0..key_count { by_key[key] == total_after(@task, key, offset) }
 
     input = input_at(@task, offset)
     by_key[input.key] += input.amount
-    records.push(Change { key: input.key, total: by_key[input.key] })
+    records.push(Record { key: input.key, total: by_key[input.key] })
   }
 
   Changes { task: @task, start: @position, records }
@@ -72,8 +72,8 @@ pub fn Totals.replay(edit self, changes: Changes, end: Size) {
 
   var by_key = @by_key
   for offset in @position..end {
-    change = changes.records[offset - changes.start]
-    by_key[change.key] = change.total
+    record = changes.records[offset - changes.start]
+    by_key[record.key] = record.total
   }
 
   self = Totals { task: @task, position: end, by_key }

@@ -26,8 +26,8 @@ pub data LagReport {
 pub data Work {
   requests: List<Request> = [],
   report: LagReport? = none,
-  warmed: Size = 0,    // records replayed by warm-up copies
-  restored: Size = 0,  // records replayed by owners, while their tasks waited
+  warmed: Size = 0,   // records replayed by warm-up copies
+  rebuilt: Size = 0,  // records replayed by owners, while their tasks waited
 }
 
 pub type Worker {
@@ -108,7 +108,7 @@ pub fn Worker.receive(edit self, take reply: Reply) {
 }
 
 pub fn Worker.step(edit self, policy: Policy, now: Tick) -> Work {
-  claim result.warmed + result.restored <= policy.replay_rate
+  claim result.warmed + result.rebuilt <= policy.replay_rate
   claim every arrived: Size {
     if (old self).is_within(arrived) {
       every request in result.requests { request.is_within(arrived) }
@@ -116,10 +116,10 @@ pub fn Worker.step(edit self, policy: Policy, now: Tick) -> Work {
   }
 
   // A task that is down comes before any warm-up.
-  restored = @replay(:restoring, policy.replay_rate, now)
-  warmed = @replay(:warming, policy.replay_rate - restored, now)
+  rebuilt = @replay(:rebuilding, policy.replay_rate, now)
+  warmed = @replay(:warming, policy.replay_rate - rebuilt, now)
 
-  var work = Work { warmed, restored }
+  var work = Work { warmed, rebuilt }
   for _, edit each in @replicas {
     if each.request(policy, now) is some(request) { work.requests.push(request) }
     if now % policy.checkpoint_every == 0 { each.save() }

@@ -9,7 +9,7 @@ fn warm(task: TaskId) -> (TaskId, Order) {
   (task, Order { permit: budget.permit(Slot { task, worker: 1 }, 99) })
 }
 
-// Worker 1 owns task 0 and has to restore it, and has been told to warm tasks 1 and 2.
+// Worker 1 owns task 0 and has to rebuild it, and has been told to warm tasks 1 and 2.
 type Bench { worker: Worker, logs: List<Partition>, now: Tick = 0 }
 
 fn Bench.new() -> Bench {
@@ -43,9 +43,9 @@ test "a task that is down replays first, and then the warm-up that is nearest it
   expect bench.positions() == [0, 0, 10]
 
   // The first reply told it that it owns task 0, and the second brought records.
-  expect bench.step().restored == 10
+  expect bench.step().rebuilt == 10
   work = bench.step()
-  expect work.restored == 5 and work.warmed == 5
+  expect work.rebuilt == 5 and work.warmed == 5
   expect bench.positions() == [15, 3, 12]
 }
 
