@@ -1,9 +1,10 @@
 // The coordinator reads reports and sends orders. Each round's orders are complete, so a round that
 // is lost is made up for by the next.
+import ./bids { BidOrder, OpenBid }
 import ./budget { Budget, Permit, Slot }
 import ./inputs { TaskId }
 import ./partition { Status }
-import ./plan { Move, OpenBid, Plan, View }
+import ./plan { Move, Plan, View }
 import ./policy { Policy, Standing, Tick, WorkerId }
 import ./replica { Order }
 import ./timetable { Timetable }
@@ -12,11 +13,9 @@ import ./worker { LagReport, Orders }
 // The log server's report, which has the status of every task.
 pub data LogReport { sent_at: Tick, tasks: List<Status> }
 
-// Whether the report shows how the bid ended. Unless messages are lost, a copy bids until the next
-// round's orders reach it, and its last bid then has to reach the log.
-fn LogReport.settles(self, bid: OpenBid, policy: Policy) -> Bool {
-  @tasks[bid.move.task].epoch != bid.move.epoch
-    or @sent_at >= bid.ordered_at + policy.report_every + policy.round_trip() - 1
+// Whether the report shows how the bid ended. It has seen all the requests of its own tick.
+fn LogReport.settles(self, task: TaskId, bid: OpenBid, policy: Policy) -> Bool {
+  @tasks[task].epoch != bid.order.epoch or @sent_at >= bid.last_arrival(policy)
 }
 
 pub type Coordinator {
@@ -69,14 +68,15 @@ pub fn Coordinator.round(
   for task, runner in plan.runners {
     if view.standing(runner) is :left { continue }
     status = view.tasks[task]
-    orders[runner].by_task[task] = Order { bid_for: status.epoch }
+    bid = BidOrder { epoch: status.epoch, purpose: :recovery }
+    orders[runner].by_task[task] = Order { bid }
     if runner == status.owner and status.health is not :silent { continue }
 
     // It's a failover, or a takeover that the owner may have to make way for.
-    @bids[task] = OpenBid { move: Move { task, epoch: status.epoch, to: runner }, ordered_at: now }
+    @bids[task] = OpenBid { bidder: runner, order: bid, ordered_at: now }
     position = view.blocked_at(task, runner, policy.max_lag) else continue
     if edit orders.get(status.owner) is some(for_owner) {
-      for_owner.by_task[task] = Order { bid_for: status.epoch, give_way_to: position }
+      for_owner.by_task[task] = Order { bid, give_way_to: position }
     }
   }
 
@@ -84,8 +84,9 @@ pub fn Coordinator.round(
     var order = Order { permit: permits[move.task] }
     keeps_up = @lag_reports[move.to].keeping_up.has(move.task)
     if keeps_up or view.lag(move.task, move.to) <= policy.max_lag {
-      order.bid_for = move.epoch
-      @bids[move.task] = OpenBid { move, ordered_at: now, is_planned: true }
+      bid = BidOrder { epoch: move.epoch, purpose: :planned_move }
+      order.bid = bid
+      @bids[move.task] = OpenBid { bidder: move.to, order: bid, ordered_at: now }
     }
 
     orders[move.to].by_task[move.task] = order
@@ -103,7 +104,7 @@ fn Coordinator.view(self, drained: Map<WorkerId, Standing>, policy: Policy, now:
 
   log = try @log_report
   var bids = copy @bids
-  bids.retain((_, bid) => positions.has(bid.move.to) and not log.settles(bid, policy))
+  bids.retain((task, bid) => positions.has(bid.bidder) and not log.settles(task, bid, policy))
   View { tasks: log.tasks, positions, drained, bids }
 }
 

@@ -31,7 +31,7 @@ fn Bench.round(edit self) -> Text {
   var words = List<Text>()
   for task, order in orders.by_task {
     if order.permit is not none { words.push("warm {task}") }
-    if order.bid_for is not none { words.push("bid {task}") }
+    if order.bid is not none { words.push("bid {task}") }
   }
 
   words.join(", ")

@@ -2,19 +2,10 @@
 //
 // The coordinator only proposes moves, from reports that are already old. A move happens here,
 // where the real lag is known, and in the same step the old owner loses the right to commit.
+import ./bids { Bid, Epoch, Purpose, Tenure }
 import ./inputs { TaskId }
 import ./policy { Policy, Standing, Tick, WorkerId }
 import ./totals { Changes, Totals }
-
-// Counts a task's changes of owner. A bid names the epoch that it means to end, so it can win only
-// once, and not at all after another bid has won.
-pub type Epoch = Size
-
-pub data Bid {
-  epoch: Epoch,
-  position: Size,
-  is_planned: Bool = false,  // It's for a move toward even load.
-}
 
 pub type Ask = commit(Changes) | fetch(start: Size, count: Size, bid: Bid?)
 
@@ -41,10 +32,9 @@ pub data Status {
   owner: WorkerId,
   epoch: Epoch,
   health: Health,
-  end: Size,      // how many records the change log holds
+  end: Size,  // how many records the change log holds
   arrived: Size,  // how many inputs have arrived, whether or not they've been processed
-  // The owner got the task by a move toward even load, and hasn't been seen to restart since.
-  is_planned: Bool = false,
+  purpose: Purpose = :recovery,  // what the owner's rebuild is for, if it has one
 }
 
 pub data Reply { asked_at: Tick, status: Status, changes: Changes }
@@ -56,7 +46,7 @@ pub type Partition {
   pub readonly epoch: Epoch = 0,
   heard_at: Tick = 0,              // when the owner sent the newest request that has come
   last_health: Health = :running,  // what that request showed
-  planned_in: Tick? = none,        // the owner's session, if it won a planned move in that one
+  tenure: Tenure = Tenure.initial(),
 }
   claim @last_health is not :silent
   claim @changes.start == 0
@@ -94,7 +84,7 @@ pub fn Partition.status(self, policy: Policy, now: Tick) -> Status {
     health: @health(policy, now),
     end: @changes.end(),
     arrived: @arrived,
-    is_planned: @planned_in is not none,
+    purpose: @tenure.purpose,
   }
 }
 
@@ -206,8 +196,7 @@ pub fn Partition.handle(
   if request.ask is :fetch(_, _, some(bid))
       and request.worker != @owner
       and @accepts(bid, sender, policy, now) {
-    is_move = bid.is_planned and @health(policy, now) is not :silent
-    @planned_in = if is_move { request.session } else { none }
+    @tenure = Tenure.won_by(bid, request.session, was_silent: @health(policy, now) is :silent)
     @owner = request.worker
     @epoch += 1
     @heard_at = request.sent_at
@@ -229,7 +218,7 @@ fn Partition.hear_owner(edit self, request: Request) {
   // An overtaken commit may be from before a crash, and the owner may since have been told the end.
   if request.sent_at < @heard_at { return }
 
-  if @planned_in != request.session { @planned_in = none }
+  @tenure.hear_owner(request.session)
   @heard_at = request.sent_at
   @last_health = match request.ask {
     :commit(_) => :running

@@ -118,9 +118,9 @@ test "a worker that has left wins nothing" {
 }
 
 test "a planned bid that wins a silent owner's task is a failover" {
-  (now, is_planned) = each((24, true), (25, false))
+  (now, purpose) = each((24, Purpose.planned_move), (25, Purpose.recovery))
   var partition = sample()
-  status =
-    partition.ask(1, :fetch(100, 0, Bid { epoch: 0, position: 100, is_planned: true }), now).status
-  expect status.owner == 1 and status.is_planned == is_planned
+  bid = Bid { epoch: 0, position: 100, purpose: :planned_move }
+  status = partition.ask(1, :fetch(100, 0, bid), now).status
+  expect status.owner == 1 and status.purpose == purpose
 }

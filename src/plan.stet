@@ -6,16 +6,10 @@ import ./balance {
   Balance, distance, gain_of_a_move, gain_of_a_placement, is_placed, givers_do_not_take,
   giving_level, is_moved, some_move_gains, taking_level,
 }
+import ./bids { Epoch, OpenBid, Purpose }
 import ./inputs { TaskId }
-import ./partition { Epoch, Status }
-import ./policy { Standing, Tick, WorkerId }
-
-// A bid that the coordinator has ordered, and that may have won since the log's last report.
-pub data OpenBid {
-  move: Move,
-  ordered_at: Tick,
-  is_planned: Bool = false,  // It's for a move toward even load.
-}
+import ./partition { Status }
+import ./policy { Standing, WorkerId }
 
 // What the newest reports say, who is drained right now, and what the reports may not show yet.
 pub data View {
@@ -55,9 +49,9 @@ fn View.position(self, task: TaskId, worker: WorkerId) -> Size {
 
 // The worker that is rebuilding the task, supposing that its open bid has won.
 fn View.rebuilder(self, task: TaskId) -> WorkerId? {
-  if @bids.get(task) is some(bid) and bid.is_planned { return bid.move.to }
+  bidder = @bids.get(task)?.bidder
+  if @has_planned_bid(task) { return bidder }
 
-  bidder = @bids.get(task)?.move.to
   owner = @tasks[task].owner
   match @tasks[task].health {
     :running => none
@@ -78,9 +72,13 @@ pub fn View.blocked_at(self, task: TaskId, worker: WorkerId, max_lag: Size) -> S
   if position <= reach and @lag(task, worker) > max_lag { position } else { none }
 }
 
-// A move toward even load has brought the task to its owner, or may just have taken it away.
-fn View.is_planned(self, task: TaskId) -> Bool {
-  @tasks[task].is_planned or (@bids.get(task) is some(bid) and bid.is_planned)
+// What the task's rebuild is for. A planned move may have won since the log's report.
+fn View.purpose(self, task: TaskId) -> Purpose {
+  if @has_planned_bid(task) { :planned_move } else { @tasks[task].purpose }
+}
+
+fn View.has_planned_bid(self, task: TaskId) -> Bool {
+  @bids.get(task)?.order.purpose == :planned_move
 }
 
 // For each worker, how many records it has to replay for all that it's rebuilding.
@@ -159,7 +157,7 @@ fn Backlogs.place(edit self, view: View, task: TaskId) -> WorkerId? {
   from = try view.rebuilder(task)
   better = match view.tasks[task].health {
     :silent => @quicker_copy(view, task, from)
-    :rebuilding(_) if not view.is_planned(task) => @taker(view, task, from)
+    :rebuilding(_) if view.purpose(task) is :recovery => @taker(view, task, from)
     :rebuilding(_) | :running => return none
   }
 
@@ -169,7 +167,7 @@ fn Backlogs.place(edit self, view: View, task: TaskId) -> WorkerId? {
   to
 }
 
-// A move away from the task's owner in this epoch.
+// A planned move, which is one toward even load, away from the task's owner in this epoch.
 pub data Move { task: TaskId, epoch: Epoch, to: WorkerId }
 
 pub type Plan {
@@ -237,7 +235,8 @@ spec fn Plan.has_workers_of(self, view: View) -> Bool {
 
 spec fn Plan.leaves_alone(self, view: View, task: TaskId) -> Bool {
   if view.tasks.get(task) is some(status)
-      and (status.health is :running or (status.health is :rebuilding(_) and status.is_planned)) {
+      and (status.health is :running
+        or (status.health is :rebuilding(_) and status.purpose is :planned_move)) {
     @runners.get(task) == if view.counts(status.owner) { some(status.owner) } else { none }
   } else {
     true
@@ -325,9 +324,10 @@ pub fn Plan.is_useful(self, view: View, move: Move) -> Bool {
 // Returns those that do.
 pub fn Plan.count_open_bids(edit self, view: View) -> Set<Move> {
   var useful = Set<Move>()
-  for _, bid in view.bids {
-    move = bid.move
-    if bid.is_planned and @is_with_owner(view, move.task) and @loads.has(move.to) {
+  for task, bid in view.bids {
+    if bid.order.purpose is not :planned_move { continue }
+    move = Move { task, epoch: bid.order.epoch, to: bid.bidder }
+    if @is_with_owner(view, move.task) and @loads.has(move.to) {
       if @is_useful(view, move) { useful.add(move) }
       @count(move)
     }

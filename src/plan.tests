@@ -1,4 +1,5 @@
 import random
+import ./bids { BidOrder }
 
 // Each task has 1,000 records, and none of the workers has reported a copy.
 fn view_of(owners: [WorkerId], alive: [WorkerId], draining: [WorkerId] = []) -> View {
@@ -98,8 +99,8 @@ test "tasks that have to be rebuilt are spread out, so that they rebuild side by
   expect runners[0] == 1 and runners[1] == 0
 }
 
-fn View.order_bid(edit self, task: TaskId, to: WorkerId) {
-  @bids[task] = OpenBid { move: Move { task, epoch: 0, to }, ordered_at: 0 }
+fn View.order_bid(edit self, task: TaskId, to: WorkerId, purpose: Purpose = :recovery) {
+  @bids[task] = OpenBid { bidder: to, order: BidOrder { epoch: 0, purpose }, ordered_at: 0 }
 }
 
 test "a failover that was ordered stands, and counts against its worker" {
@@ -178,10 +179,9 @@ test "a takeover doesn't undo a planned move, even one that the log has yet to r
   view.positions[1][0] = 1000
   expect view.runners() == [1]
   if each(false, true) {
-    view.tasks[0].is_planned = true
+    view.tasks[0].purpose = :planned_move
   } else {
-    view.order_bid(0, to: 2)
-    view.bids[0].is_planned = true
+    view.order_bid(0, to: 2, purpose: :planned_move)
   }
 
   expect view.runners() == [0]

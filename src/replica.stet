@@ -1,7 +1,8 @@
 // One worker's copy of one task, and its conversation with the log. It has one request open at a
 // time, and asks again when the reply comes or can no longer come.
+import ./bids { Bid, BidOrder }
 import ./budget { Budget, Permit, Slot }
-import ./partition { Ask, Bid, Epoch, Reply, Request, Status }
+import ./partition { Ask, Reply, Request, Status }
 import ./policy { Policy, Tick, WorkerId }
 import ./totals { Changes, Totals }
 
@@ -15,7 +16,7 @@ pub type Role =
 // those.
 pub data Order {
   permit: Permit? = none,
-  bid_for: Epoch? = none,
+  bid: BidOrder? = none,
   give_way_to: Size? = none,  // the position of a copy that is to take over this one's rebuild
 }
 
@@ -195,13 +196,7 @@ fn Replica.give_way(edit self) -> Ask {
   :fetch(@totals.position, 0, none)
 }
 
-fn Replica.bid(self) -> Bid? {
-  Bid {
-    epoch: try @order.bid_for,
-    position: @totals.position,
-    is_planned: @order.permit is not none,
-  }
-}
+fn Replica.bid(self) -> Bid? { (try @order.bid).bid_from(@totals.position) }
 
 // Keeps two round trips of work in hand, so that replaying needn't wait for the network.
 fn Replica.room(self, policy: Policy) -> Size {

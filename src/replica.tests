@@ -1,3 +1,4 @@
+import ./bids { Purpose }
 import ./partition { Partition }
 import ./timetable { Timetable }
 
@@ -49,7 +50,11 @@ test "a warm-up keeps up once it has replayed all that it knows of, until that n
 
 test "a new owner resumes only after the last record, and the old one then stops" {
   var bench = Bench.new()
-  bench.newcomer.obey(Order { permit: permit_until(99), bid_for: 0 })
+  bench.newcomer.obey(Order {
+    permit: permit_until(99),
+    bid: BidOrder { epoch: 0, purpose: :planned_move },
+  })
+
   exchange(edit bench.newcomer, edit bench.log, 1)
   expect bench.newcomer.replay(100, now: 1) == 60
   exchange(edit bench.newcomer, edit bench.log, 2)
@@ -90,7 +95,7 @@ test "after a crash the owner replays only what came after its checkpoint" {
   bench.owner.crash()
   expect bench.owner.totals.position == 107 and bench.owner.role(4) == :idle
 
-  bench.owner.obey(Order { bid_for: 0 })
+  bench.owner.obey(Order { bid: BidOrder { epoch: 0 } })
   for now in 4..6 { exchange(edit bench.owner, edit bench.log, now) }
   expect bench.owner.replay(100, now: 6) == 3
   expect bench.owner.role(6) == :running
@@ -102,7 +107,7 @@ test "a commit from before a crash doesn't leave the restarted owner running beh
   exchange(edit bench.owner, edit bench.log, 0)
   slow_commit = bench.owner.request(rules, 1) else panic("it has input to commit")
   bench.owner.crash()
-  bench.owner.obey(Order { bid_for: 0 })
+  bench.owner.obey(Order { bid: BidOrder { epoch: 0 } })
   exchange(edit bench.owner, edit bench.log, 2)
   _ = bench.log.handle(slow_commit, :staying, rules, 4)
   expect bench.owner.role(4) == :running
@@ -114,7 +119,7 @@ test "a commit from before a crash doesn't leave the restarted owner running beh
 }
 
 test "the log tells a planned move from a takeover, until the new owner restarts" {
-  is_planned = each(false, true)
+  purpose: Purpose = each(:recovery, :planned_move)
   var bench = Bench.new()
   bench.newcomer.obey(Order { permit: permit_until(99) })
   for now in 1..=2 {
@@ -122,23 +127,24 @@ test "the log tells a planned move from a takeover, until the new owner restarts
     _ = bench.newcomer.replay(100, now)
   }
 
-  order = Order { permit: if is_planned { permit_until(99) } else { none }, bid_for: 0 }
+  permit = if purpose is :planned_move { permit_until(99) } else { none }
+  order = Order { permit, bid: BidOrder { epoch: 0, purpose } }
   bench.newcomer.obey(order)
   for now in 3..=4 {
     exchange(edit bench.newcomer, edit bench.log, now)
-    expect bench.log.owner == 1 and bench.log.status(rules, now).is_planned == is_planned
+    expect bench.log.owner == 1 and bench.log.status(rules, now).purpose == purpose
   }
 
   // It makes no difference that the old order comes again.
   bench.newcomer.crash()
   bench.newcomer.obey(order)
   exchange(edit bench.newcomer, edit bench.log, 5)
-  expect not bench.log.status(rules, 5).is_planned
+  expect bench.log.status(rules, 5).purpose == :recovery
 }
 
 test "an owner gives way to a copy that is further on, and stops until it's told to go on" {
   var bench = Bench.new()
-  bench.newcomer.obey(Order { bid_for: 0 })
+  bench.newcomer.obey(Order { bid: BidOrder { epoch: 0 } })
   for now in 25..=26 { exchange(edit bench.newcomer, edit bench.log, now) }
   expect bench.newcomer.replay(5, now: 26) == 5
 

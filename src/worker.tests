@@ -1,3 +1,4 @@
+import ./bids { BidOrder }
 import ./budget { Slot }
 import ./partition { Partition }
 import ./timetable { Timetable }
@@ -14,7 +15,7 @@ type Bench { worker: Worker, logs: List<Partition>, now: Tick = 0 }
 
 fn Bench.new() -> Bench {
   var worker = Worker.new(1, [])
-  by_task = Map.of_pairs([warm(1), warm(2), (0, Order { bid_for: 0 })])
+  by_task = Map.of_pairs([warm(1), warm(2), (0, Order { bid: BidOrder { epoch: 0 } })])
   worker.obey(Orders { sent_at: 0, by_task })
   Bench {
     worker,
