@@ -1,12 +1,12 @@
 // The coordinator reads reports and sends orders. Each round's orders are complete, so a round that
 // is lost is made up for by the next.
-import ./bids { BidOrder, OpenBid }
+import ./bids { OpenBid }
 import ./budget { Budget, Permit, Slot }
 import ./inputs { TaskId }
 import ./partition { Status }
 import ./plan { Move, Plan, View }
 import ./policy { Policy, Standing, Tick, WorkerId }
-import ./replica { Order }
+import ./round { Round }
 import ./timetable { Timetable }
 import ./worker { LagReport, Orders }
 
@@ -58,41 +58,28 @@ pub fn Coordinator.round(
   claim @budget.now == now or @budget.now == old @budget.now
 
   view = @view(drained, policy, now) else return Map()
-  @bids = view.bids
   var plan = Plan.new(view, policy.takeover_slack())
   permits = @plan_moves(edit plan, view, policy, now)
 
-  var orders = Map.of(view.positions.keys(), id => (id, Orders { sent_at: now, by_task: Map() }))
-
-  // An owner is told to bid too, which is how it finds its tasks again after a restart.
+  var round = Round.new(view, now)
   for task, runner in plan.runners {
     if view.standing(runner) is :left { continue }
-    status = view.tasks[task]
-    bid = BidOrder { epoch: status.epoch, purpose: :recovery }
-    orders[runner].by_task[task] = Order { bid }
-    if runner == status.owner and status.health is not :silent { continue }
-
-    // It's a failover, or a takeover that the owner may have to make way for.
-    @bids[task] = OpenBid { bidder: runner, order: bid, ordered_at: now }
-    position = view.blocked_at(task, runner, policy.max_lag) else continue
-    if edit orders.get(status.owner) is some(for_owner) {
-      for_owner.by_task[task] = Order { bid, give_way_to: position }
-    }
+    round.order_to_run(view, task, runner)
+    round.order_to_give_way(view, task, runner, policy.max_lag)
   }
 
   for move in @moves {
-    var order = Order { permit: permits[move.task] }
-    keeps_up = @lag_reports[move.to].keeping_up.has(move.task)
-    if keeps_up or view.lag(move.task, move.to) <= policy.max_lag {
-      bid = BidOrder { epoch: move.epoch, purpose: :planned_move }
-      order.bid = bid
-      @bids[move.task] = OpenBid { bidder: move.to, order: bid, ordered_at: now }
-    }
-
-    orders[move.to].by_task[move.task] = order
+    round.order_to_warm(view, move, permits[move.task], @is_ready(view, move, policy))
   }
 
+  Round { orders, bids, .. } = take round
+  @bids = bids
   orders
+}
+
+// Whether the move's copy seems close enough for its bid to win.
+fn Coordinator.is_ready(self, view: View, move: Move, policy: Policy) -> Bool {
+  @lag_reports[move.to].keeping_up.has(move.task) or view.lag(move.task, move.to) <= policy.max_lag
 }
 
 fn Coordinator.view(self, drained: Map<WorkerId, Standing>, policy: Policy, now: Tick) -> View? {
