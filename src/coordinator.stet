@@ -4,10 +4,11 @@ import ./bids { OpenBid }
 import ./budget { Budget, Permit, Slot }
 import ./inputs { TaskId }
 import ./partition { Status }
-import ./plan { Move, Plan, View }
+import ./plan { Move, Plan }
 import ./policy { Policy, Standing, Tick, WorkerId }
 import ./round { Round }
 import ./timetable { Timetable }
+import ./view { View }
 import ./worker { LagReport, Orders }
 
 // The log server's report, which has the status of every task.

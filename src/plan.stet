@@ -6,80 +6,10 @@ import ./balance {
   Balance, distance, gain_of_a_move, gain_of_a_placement, is_placed, givers_do_not_take,
   giving_level, is_moved, some_move_gains, taking_level,
 }
-import ./bids { Epoch, OpenBid, Purpose }
+import ./bids { Epoch }
 import ./inputs { TaskId }
-import ./partition { Status }
-import ./policy { Standing, WorkerId }
-
-// What the newest reports say, who is drained right now, and what the reports may not show yet.
-pub data View {
-  tasks: List<Status>,
-  positions: Map<WorkerId, Map<TaskId, Size>>,  // only of the workers that seem to be alive
-  drained: Map<WorkerId, Standing> = Map(),
-  bids: Map<TaskId, OpenBid> = Map(),  // only by those workers
-}
-
-pub fn View.standing(self, worker: WorkerId) -> Standing { @drained.get(worker) else :staying }
-
-fn View.is_drained(self, worker: WorkerId) -> Bool { @standing(worker) is not :staying }
-
-// A worker that has left is counted too. The tasks that old reports still give it have really
-// moved, and if the plan forgot them, it would fill their places with others.
-fn View.counts(self, worker: WorkerId) -> Bool {
-  @positions.has(worker) or @standing(worker) is :left
-}
-
-fn View.is_on_drained(self, task: TaskId) -> Bool { @is_drained(@tasks[task].owner) }
-
-// How many records this worker would have to replay to run the task.
-pub fn View.lag(self, task: TaskId, worker: WorkerId) -> Size {
-  // The worker's report may be newer than the log's.
-  max(@tasks[task].end - @position(task, worker), 0)
-}
-
-fn View.position(self, task: TaskId, worker: WorkerId) -> Size {
-  if @positions.get(worker) is some(held) {
-    return held.get(task) else 0  // With no copy, it starts from nothing.
-  }
-
-  // An owner that only the log can hear may have replayed all that it has asked for.
-  :rebuilding(reach) = @tasks[task].health else panic("any other worker has reported")
-  reach
-}
-
-// The worker that is rebuilding the task, supposing that its open bid has won.
-fn View.rebuilder(self, task: TaskId) -> WorkerId? {
-  bidder = @bids.get(task)?.bidder
-  if @has_planned_bid(task) { return bidder }
-
-  owner = @tasks[task].owner
-  match @tasks[task].health {
-    :running => none
-    :silent => bidder
-    // A takeover is called off if the owner has caught up with the copy.
-    :rebuilding(_) => if bidder is some(to) and @lag(task, to) < @lag(task, owner) {
-      to
-    } else {
-      owner
-    }
-  }
-}
-
-// The worker's position, if the log would refuse it the task for all that the owner has fetched.
-pub fn View.blocked_at(self, task: TaskId, worker: WorkerId, max_lag: Size) -> Size? {
-  :rebuilding(reach) = @tasks[task].health else return none
-  position = @position(task, worker)
-  if position <= reach and @lag(task, worker) > max_lag { position } else { none }
-}
-
-// What the task's rebuild is for. A planned move may have won since the log's report.
-fn View.purpose(self, task: TaskId) -> Purpose {
-  if @has_planned_bid(task) { :planned_move } else { @tasks[task].purpose }
-}
-
-fn View.has_planned_bid(self, task: TaskId) -> Bool {
-  @bids.get(task)?.order.purpose == :planned_move
-}
+import ./policy { WorkerId }
+import ./view { View }
 
 // For each worker, how many records it has to replay for all that it's rebuilding.
 type Backlogs {
@@ -229,7 +159,7 @@ spec fn Plan.has_workers_of(self, view: View) -> Bool {
   every worker: WorkerId {
     @loads.has(worker) == (view.positions.has(worker) and view.standing(worker) is :staying)
       and @drained_loads.has(worker)
-        == (view.counts(worker) and view.standing(worker) is not :staying)
+        == (view.includes(worker) and view.standing(worker) is not :staying)
   }
 }
 
@@ -237,7 +167,7 @@ spec fn Plan.leaves_alone(self, view: View, task: TaskId) -> Bool {
   if view.tasks.get(task) is some(status)
       and (status.health is :running
         or (status.health is :rebuilding(_) and status.purpose is :planned_move)) {
-    @runners.get(task) == if view.counts(status.owner) { some(status.owner) } else { none }
+    @runners.get(task) == if view.includes(status.owner) { some(status.owner) } else { none }
   } else {
     true
   }
@@ -271,7 +201,7 @@ pub fn Plan.new(view: View, slack: Size) -> Plan {
     }
 
     runner = rebuilder else status.owner
-    if view.counts(runner) { plan.run(task, runner) }
+    if view.includes(runner) { plan.run(task, runner) }
   }
 
   // Each goes to the worker that could resume it soonest, even if that leaves the load uneven.
@@ -294,7 +224,7 @@ pub fn Plan.new(view: View, slack: Size) -> Plan {
 
 fn Plan.empty(view: View) -> Plan {
   staying = view.positions.keys().filter(worker => not view.is_drained(worker))
-  drained = view.drained.keys().filter(worker => view.is_drained(worker) and view.counts(worker))
+  drained = view.drained.keys().filter(worker => view.is_drained(worker) and view.includes(worker))
   Plan {
     loads: Map.of(staying, worker => (worker, 0)),
     drained_loads: Map.of(drained, worker => (worker, 0)),

@@ -2,9 +2,10 @@
 import ./bids { BidOrder, OpenBid }
 import ./budget { Budget, Permit }
 import ./inputs { TaskId }
-import ./plan { Move, View }
+import ./plan { Move }
 import ./policy { Tick, WorkerId }
 import ./replica { Order }
+import ./view { View }
 import ./worker { Orders }
 
 pub data Round {
