@@ -9,93 +9,8 @@ import ./balance {
 import ./bids { Epoch }
 import ./inputs { TaskId }
 import ./policy { WorkerId }
+import ./recovery { choose_runners, is_left_alone }
 import ./view { View }
-
-// For each worker, how many records it has to replay for all that it's rebuilding.
-type Backlogs {
-  records: Map<WorkerId, Size>,
-  slack: Size,  // how many a worker can replay in the time that a takeover needs
-  nearly_done: Set<TaskId> = Set(),  // These will have resumed by then.
-  holders: Map<TaskId, List<WorkerId>> = Map(),  // for each rebuild, the workers with a copy
-}
-
-fn Backlogs.of(view: View, slack: Size) -> Backlogs {
-  var rebuilds = List<(Size, TaskId, WorkerId)>()
-  for task in 0..view.tasks.size {
-    if view.rebuilder(task) is some(worker) {
-      rebuilds.push((view.lag(task, worker), task, worker))
-    }
-  }
-
-  // This is the order that workers replay in.
-  rebuilds.sort()
-  var backlogs = Backlogs { records: Map.of(view.positions.keys(), worker => (worker, 0)), slack }
-  for (_, task, worker) in rebuilds {
-    backlogs.add(view, task, worker)
-    if backlogs.records[worker] <= slack { backlogs.nearly_done.add(task) }
-    backlogs.holders[task] = []
-  }
-
-  for worker, held in view.positions {
-    for task, _ in held {
-      if edit backlogs.holders.get(task) is some(holders) { holders.push(worker) }
-    }
-  }
-
-  backlogs
-}
-
-// What the worker would have to replay if it were given the task as well.
-fn Backlogs.with_task(self, view: View, task: TaskId, worker: WorkerId) -> Size {
-  @records[worker] + view.lag(task, worker)
-}
-
-fn Backlogs.add(edit self, view: View, task: TaskId, worker: WorkerId) {
-  @records.get_or_insert(worker, 0) += view.lag(task, worker)
-}
-
-// Of the copies that are further on than the one on `from`, the one whose worker would have the
-// least to replay, if that's less than `from` has now.
-fn Backlogs.quicker_copy(self, view: View, task: TaskId, from: WorkerId) -> WorkerId? {
-  lag = view.lag(task, from)
-  ahead = @holders[task].filter(worker => view.lag(task, worker) < lag)
-  best = try ahead.min_by(worker => {
-    (@with_task(view, task, worker), view.is_drained(worker), worker)
-  })
-
-  if @with_task(view, task, best) < @records[from] { best } else { none }
-}
-
-// The same for a rebuild that's under way, which goes on while a takeover is arranged. Without
-// allowing for that, two copies could keep overtaking each other.
-fn Backlogs.taker(self, view: View, task: TaskId, from: WorkerId) -> WorkerId? {
-  if @nearly_done.has(task) { return none }
-
-  best = try @quicker_copy(view, task, from)
-  if @slack + view.lag(task, best) < @records[from] { best } else { none }
-}
-
-// Chooses who should go on with a task's recovery, and counts it there. It's none if none is under
-// way.
-fn Backlogs.place(edit self, view: View, task: TaskId) -> WorkerId? {
-  // A rebuild moves only to a copy that's further on, whose worker then has less to replay than the
-  // other had.
-  claim if result is some(to) and view.rebuilder(task) is some(from) and to != from {
-    view.lag(task, to) < view.lag(task, from) and @records[to] < (old @records)[from]
-  }
-
-  from = try view.rebuilder(task)
-  better = match view.tasks[task].health {
-    :silent => @quicker_copy(view, task, from)
-    :rebuilding(_) if view.purpose(task) is :recovery => @taker(view, task, from)
-    :rebuilding(_) | :running => return none
-  }
-
-  to = better else return from
-  @records[from] -= view.lag(task, from)
-  @add(view, task, to)
-  to
-}
 
 // A planned move, which is one toward even load, away from the task's owner in this epoch.
 pub data Move { task: TaskId, epoch: Epoch, to: WorkerId }
@@ -163,62 +78,14 @@ spec fn Plan.has_workers_of(self, view: View) -> Bool {
   }
 }
 
-spec fn Plan.leaves_alone(self, view: View, task: TaskId) -> Bool {
-  if view.tasks.get(task) is some(status)
-      and (status.health is :running
-        or (status.health is :rebuilding(_) and status.purpose is :planned_move)) {
-    @runners.get(task) == if view.includes(status.owner) { some(status.owner) } else { none }
-  } else {
-    true
-  }
-}
-
-// Leaves each task where it is, unless its owner has gone silent, or another worker's copy would be
-// rebuilt sooner. `slack` is the policy's `takeover_slack`.
+// Starts a plan with no moves. `slack` is the policy's `takeover_slack`.
 pub fn Plan.new(view: View, slack: Size) -> Plan {
   claim result.moves.is_empty()
   claim result.has_workers_of(view)
+  claim every task in 0..view.tasks.size { is_left_alone(view, result.runners, task) }
 
-  // A healthy task is given to nobody but its owner, and nor is one that's rebuilt after a planned
-  // move.
-  claim every task in 0..view.tasks.size { result.leaves_alone(view, task) }
-
-  var plan = Plan.empty(view), backlogs = Backlogs.of(view, slack), orphans = List<TaskId>()
-  for task, status in view.tasks {
-    invariant every done, _ in plan.runners { done < task }
-    invariant plan.has_workers_of(view)
-    invariant every orphan in orphans { orphan < task and view.tasks[orphan].health is :silent }
-    invariant every done in 0..task { plan.leaves_alone(view, done) }
-    invariant every orphan in orphans { orphan < task and not plan.runners.has(orphan) }
-    invariant every j in 0..orphans.size {
-      every i in 0..j { orphans[i] < orphans[j] }
-    }
-
-    rebuilder = backlogs.place(view, task)
-    if status.health is :silent and rebuilder is none {
-      orphans.push(task)
-      continue
-    }
-
-    runner = rebuilder else status.owner
-    if view.includes(runner) { plan.run(task, runner) }
-  }
-
-  // Each goes to the worker that could resume it soonest, even if that leaves the load uneven.
-  for at, task in orphans {
-    invariant plan.moves.is_empty()
-    invariant every done in 0..view.tasks.size { plan.leaves_alone(view, done) }
-    invariant every i in at..orphans.size { not plan.runners.has(orphans[i]) }
-
-    workers = view.positions.keys()
-    heir = workers.min_by(worker => {
-      (backlogs.with_task(view, task, worker), view.is_drained(worker), plan.load(worker), worker)
-    }) else break
-
-    plan.run(task, heir)
-    backlogs.add(view, task, heir)
-  }
-
+  var plan = Plan.empty(view)
+  for task, runner in choose_runners(view, slack) { plan.run(task, runner) }
   plan
 }
 
@@ -230,8 +97,6 @@ fn Plan.empty(view: View) -> Plan {
     drained_loads: Map.of(drained, worker => (worker, 0)),
   }
 }
-
-fn Plan.load(self, worker: WorkerId) -> Size { @loads.get(worker) else @drained_loads[worker] }
 
 fn Plan.run(edit self, task: TaskId, worker: WorkerId) {
   proved require not @runners.has(task)

@@ -41,6 +41,16 @@ fn View.position(self, task: TaskId, worker: WorkerId) -> Size {
   reach
 }
 
+// The task's owner has gone silent, and no worker has been told to bid for it.
+pub fn View.is_orphan(self, task: TaskId) -> Bool {
+  @tasks[task].health is :silent and not @bids.has(task)
+}
+
+pub fn View.orphans(self) -> List<TaskId> {
+  all_tasks: List<TaskId> = List.filled_by(@tasks.size, task => task)
+  all_tasks.filter(task => @is_orphan(task))
+}
+
 // The worker that is rebuilding the task, supposing that its open bid has won.
 pub fn View.rebuilder(self, task: TaskId) -> WorkerId? {
   bidder = @bids.get(task)?.bidder
