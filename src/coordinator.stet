@@ -64,12 +64,16 @@ pub fn Coordinator.round(
 
   var round = Round.new(view, now)
   for task, runner in plan.runners {
+    invariant round.is_paid_by(@budget)
+
     if view.standing(runner) is :left { continue }
     round.order_to_run(view, task, runner)
     round.order_to_give_way(view, task, runner, policy.max_lag)
   }
 
   for move in @moves {
+    invariant round.is_paid_by(@budget)
+
     round.order_to_warm(view, move, permits[move.task], @is_ready(view, move, policy))
   }
 
@@ -110,7 +114,7 @@ fn Coordinator.plan_moves(
 
   @budget.advance(now)
   var permits = Map<TaskId, Permit>()
-  bidding = plan.count_open_bids(view)
+  bidding = plan.record_open_bids(view)
   for move in copy @moves {
     // A move that has lost its slot to a lower budget is a candidate like any other.
     if not @budget.holds(slot_of(move)) { continue }

@@ -1,5 +1,5 @@
-// The coordinator's choices in one round: who should run each task now, and which moves to prepare.
-// They rest on old reports, so they are only proposals, and the log may refuse them.
+// The coordinator's plan for one round. It starts from who should run each task now, and adds moves
+// toward even load. It rests on old reports, so it's only a proposal, and the log may refuse it.
 part proofs/plan
 
 import ./balance {
@@ -18,24 +18,14 @@ pub data Move { task: TaskId, epoch: Epoch, to: WorkerId }
 pub type Plan {
   pub readonly runners: Map<TaskId, WorkerId> = Map(),
   pub readonly moves: Map<TaskId, Move> = Map(),
-  // The loads of staying and of drained workers, as they will be when the whole plan is carried
-  // out.
-  loads: Map<WorkerId, Size>,
-  drained_loads: Map<WorkerId, Size>,
+  // These two are as they will be when the whole plan is carried out.
+  loads: Map<WorkerId, Size>,  // only of the staying workers
+  stranded: Size,  // how many tasks are on the others, each of which is one move from even
 }
   claim every task, move in @moves { move.task == task and @runners.has(task) }
   // A load is the number of tasks that the worker will have.
   claim every worker, load in @loads { load == tasks_bound_for(worker, @runners, @moves) }
-  claim every worker, load in @drained_loads {
-    not @loads.has(worker) and load == tasks_bound_for(worker, @runners, @moves)
-  }
-
-// Each task on a drained worker is one move from even.
-fn Plan.balance(self) -> Balance {
-  Balance.of(@loads.values(), stranded: @drained_loads.values().sum())
-}
-
-spec fn Plan.stranded(self) -> Int { @drained_loads.values().sum() }
+  claim @stranded == tasks_bound_outside(@loads, @runners, @moves)
 
 spec fn tasks_bound_for(
   worker: WorkerId,
@@ -45,8 +35,16 @@ spec fn tasks_bound_for(
   runners.entry_list().count(runs => (moves.get(runs.key)?.to else runs.value) == worker)
 }
 
+spec fn tasks_bound_outside(
+  loads: Map<WorkerId, Size>,
+  runners: Map<TaskId, WorkerId>,
+  moves: Map<TaskId, Move>,
+) -> Int {
+  runners.entry_list().count(runs => not loads.has(moves.get(runs.key)?.to else runs.value))
+}
+
 // The fewest moves that would still be needed once the plan is carried out.
-pub spec fn Plan.moves_needed(self) -> Int { distance(@loads.values(), @stranded()) }
+pub spec fn Plan.moves_needed(self) -> Int { distance(@loads.values(), @stranded) }
 
 // The move is of a task that isn't moving yet, from a worker that can give to one that can take.
 pub spec fn Plan.is_gain(self, move: Move) -> Bool {
@@ -54,12 +52,16 @@ pub spec fn Plan.is_gain(self, move: Move) -> Bool {
     and @runners.get(move.task) is some(from)
     and @is_giver(from)
     and @loads.get(move.to) is some(to_load)
-    and to_load < taking_level(@loads.values(), @stranded())
+    and to_load < taking_level(@loads.values(), @stranded)
 }
 
-spec fn Plan.is_giver(self, worker: WorkerId) -> Bool {
-  @drained_loads.has(worker)
-    or (@loads.get(worker) is some(load) and load > giving_level(@loads.values(), @stranded()))
+// A runner that has no load is drained, and can give all its tasks.
+spec fn Plan.is_giver(self, runner: WorkerId) -> Bool {
+  if @loads.get(runner) is some(load) {
+    load > giving_level(@loads.values(), @stranded)
+  } else {
+    true
+  }
 }
 
 // The move is from the task's owner, in the epoch that the log last reported.
@@ -69,13 +71,11 @@ spec fn Plan.is_current(self, view: View, move: Move) -> Bool {
     and @runners.get(move.task) == status.owner
 }
 
-// It has a load for each worker in the view, and only the staying ones can take tasks.
+// It has a load for each staying worker that seems alive, and any other runner is drained.
 spec fn Plan.has_workers_of(self, view: View) -> Bool {
-  every worker: WorkerId {
+  (every worker: WorkerId {
     @loads.has(worker) == (view.positions.has(worker) and view.standing(worker) is :staying)
-      and @drained_loads.has(worker)
-        == (view.includes(worker) and view.standing(worker) is not :staying)
-  }
+  }) and every _, runner in @runners { view.includes(runner) }
 }
 
 // Starts a plan with no moves. `slack` is the policy's `takeover_slack`.
@@ -84,26 +84,24 @@ pub fn Plan.new(view: View, slack: Size) -> Plan {
   claim result.has_workers_of(view)
   claim every task in 0..view.tasks.size { is_left_alone(view, result.runners, task) }
 
-  var plan = Plan.empty(view)
-  for task, runner in choose_runners(view, slack) { plan.run(task, runner) }
-  plan
-}
-
-fn Plan.empty(view: View) -> Plan {
+  runners = choose_runners(view, slack)
   staying = view.positions.keys().filter(worker => not view.is_drained(worker))
-  drained = view.drained.keys().filter(worker => view.is_drained(worker) and view.includes(worker))
-  Plan {
-    loads: Map.of(staying, worker => (worker, 0)),
-    drained_loads: Map.of(drained, worker => (worker, 0)),
+  var loads: Map<WorkerId, Size> = Map.of(staying, worker => (worker, 0)), stranded = 0
+  for at, runner in runners.values() {
+    invariant every worker: WorkerId { loads.has(worker) == staying.has(worker) }
+    invariant every worker, load in loads {
+      load == runners.values()[..at].count(each => each == worker)
+    }
+
+    invariant stranded == runners.values()[..at].count(each => not staying.has(each))
+
+    if edit loads.get(runner) is some(load) { load += 1 } else { stranded += 1 }
   }
+
+  Plan { runners, loads, stranded }
 }
 
-fn Plan.run(edit self, task: TaskId, worker: WorkerId) {
-  proved require not @runners.has(task)
-
-  @runners[task] = worker
-  if @drained_loads.has(worker) { @drained_loads[worker] += 1 } else { @loads[worker] += 1 }
-}
+fn Plan.balance(self) -> Balance { Balance.of(@loads.values(), @stranded) }
 
 // Whether the move is still possible, and would bring the load closer to even.
 pub fn Plan.is_useful(self, view: View, move: Move) -> Bool {
@@ -115,16 +113,16 @@ pub fn Plan.is_useful(self, view: View, move: Move) -> Bool {
     and @can_receive(balance, move.to)
 }
 
-// Counts the moves whose bids are open, since those may have won, whether or not they still help.
+// Records the moves whose bids are open, since those may have won, whether or not they still help.
 // Returns those that do.
-pub fn Plan.count_open_bids(edit self, view: View) -> Set<Move> {
+pub fn Plan.record_open_bids(edit self, view: View) -> Set<Move> {
   var useful = Set<Move>()
   for task, bid in view.bids {
     if bid.order.purpose is not :planned_move { continue }
     move = Move { task, epoch: bid.order.epoch, to: bid.bidder }
     if @is_with_owner(view, move.task) and @loads.has(move.to) {
       if @is_useful(view, move) { useful.add(move) }
-      @count(move)
+      @record(move)
     }
   }
 
@@ -136,8 +134,9 @@ fn Plan.is_with_owner(self, view: View, task: TaskId) -> Bool {
 }
 
 fn Plan.can_leave(self, view: View, balance: Balance, task: TaskId) -> Bool {
-  owner = view.tasks[task].owner
-  @is_with_owner(view, task) and (@drained_loads.has(owner) or balance.can_give(@loads[owner]))
+  if not @is_with_owner(view, task) { return false }
+  load = @loads.get(view.tasks[task].owner) else return true  // The owner is drained.
+  balance.can_give(load)
 }
 
 fn Plan.can_receive(self, balance: Balance, worker: WorkerId) -> Bool {
@@ -201,7 +200,7 @@ pub fn Plan.cheapest_move(self, view: View, edit candidates: Candidates) -> Move
   balance = @balance()
   takers = @takers(balance)
   prove every worker, load in @loads {
-    if load < taking_level(@loads.values(), @stranded()) { takers.has(worker) }
+    if load < taking_level(@loads.values(), @stranded) { takers.has(worker) }
   }
 
   // Any taker is as good as another for a task that it has no copy of.
@@ -244,39 +243,16 @@ pub fn Plan.add(edit self, move: Move) {
     if @is_spare(view, task) { (old self).is_spare(view, task) }
   }
 
-  spec before = @loads.values()
-  spec from = @loads.keys().find(@runners[move.task]) else 0
-  spec to = @loads.keys().find(move.to) else 0
-  spec stranded = @stranded()
-  is_stranded = @drained_loads.has(@runners[move.task])
-  @count(move)
-
-  proof givers_do_not_take(before, stranded)
-  if is_stranded {
-    prove @stranded() == stranded - 1
-    prove is_placed(before, @loads.values(), to)
-    proof gain_of_a_placement(before, @loads.values(), stranded, to)
-  } else {
-    prove @stranded() == stranded and before[from] > giving_level(before, stranded)
-    proof gain_of_a_move(before, @loads.values(), stranded, from, to)
-  }
+  @record(move)
+  proof gain_is_one_move(old self, self, move)
 }
 
-fn Plan.count(edit self, move: Move) {
+// Puts the move in the plan, whether or not it helps.
+fn Plan.record(edit self, move: Move) {
   proved require @runners.has(move.task) and not @moves.has(move.task) and @loads.has(move.to)
 
-  spec earlier = @moves
-  giver = @runners[move.task]
-  if @drained_loads.has(giver) { @drained_loads[giver] -= 1 } else { @loads[giver] -= 1 }
+  if edit @loads.get(@runners[move.task]) is some(load) { load -= 1 } else { @stranded -= 1 }
   @loads[move.to] += 1
   @moves[move.task] = move
-  prove every worker, load in @loads { load == tasks_bound_for(worker, @runners, @moves) } by {
-    one_more_move(@runners, earlier, @moves, move, worker)
-  }
-
-  prove every worker, load in @drained_loads {
-    load == tasks_bound_for(worker, @runners, @moves)
-  } by {
-    one_more_move(@runners, earlier, @moves, move, worker)
-  }
+  proof counts_follow_a_move(old self, move, @loads, @moves)
 }

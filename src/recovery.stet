@@ -14,6 +14,9 @@ pub fn choose_runners(view: View, slack: Size) -> Map<TaskId, WorkerId> {
   // The rebuilds that are under way come first, so that the orphans can go around them.
   var backlogs = Backlogs.of(view, slack), runners = Map<TaskId, WorkerId>()
   for task, status in view.tasks {
+    invariant every done, _ in runners { done < task }
+    invariant every done in 0..task { is_left_alone(view, runners, done) }
+
     if view.is_orphan(task) { continue }
     runner = backlogs.place_rebuild(view, task) else status.owner
     if view.includes(runner) { runners[task] = runner }
@@ -123,6 +126,10 @@ fn Backlogs.place_rebuild(edit self, view: View, task: TaskId) -> WorkerId? {
 
 // Gives each orphan to the worker that would have the least to replay, and counts it there.
 fn Backlogs.place_orphans(edit self, view: View, edit runners: Map<TaskId, WorkerId>) {
+  claim every task in 0..view.tasks.size {
+    view.tasks[task].health is :silent or runners.get(task) == (old runners).get(task)
+  }
+
   orphans = view.orphans()
   if orphans.is_empty() { return }
 
