@@ -20,10 +20,6 @@ pub proof fn uneven_load_has_a_move(plan: Plan, view: View) {
   }
 
   taker = plan.loads.entry_list().first_where(each => each.value < taking_level(loads, stranded))
-  prove if stranded == 0 {
-    giver is some(from) and tasks_bound_for(from.key, plan.runners, plan.moves) > 0
-  }
-
   prove found is not none and taker is not none
   if found is some(runs) and taker is some(to) {
     move = Move { task: runs.key, epoch: view.tasks[runs.key].epoch, to: to.key }
