@@ -1,198 +1,9 @@
-// These tests watch whole clusters from outside, and check the rules in NOTES.md at every tick.
+// Tests of whole clusters. Those that use a Watcher also check its rules at every tick.
 import random
 import ./balance { Balance }
 import ./events { Action }
-import ./inputs { input_at, key_count }
 import ./samples { ample_lag, each_scenario, with_budgets, with_events }
-
-type Watcher {
-  cluster: Cluster,
-  budget: Size,
-  sums: List<List<[Int; key_count]>>,  // For each task, the totals after each number of inputs.
-  moved_at_end: List<Size>,            // For each task, the size of its log when it last moved.
-  down_at: Map<TaskId, Tick> = Map(),  // when each task was last down
-  handovers: List<Handover> = [],
-  downtime: Size = 0,
-  replayed: Size = 0,
-  warmed: Size = 0,
-  drained: Set<WorkerId> = Set(),
-  gone: Set<WorkerId> = Set(),  // the drained workers that have left
-}
-
-fn Watcher.new(scenario: Scenario) -> Watcher {
-  Watcher {
-    cluster: Cluster.new(scenario),
-    budget: scenario.policy.budget,
-    sums: List.filled(scenario.tasks, [[0; key_count]]),
-    moved_at_end: List.filled(scenario.tasks, 0),
-  }
-}
-
-fn Watcher.plain_totals(edit self, task: TaskId, count: Size) -> [Int; key_count] {
-  edit sums = @sums[task]
-  while sums.size <= count {
-    input = input_at(task, sums.size - 1)
-    var next = sums[sums.size - 1]
-    next[input.key] += input.amount
-    sums.push(next)
-  }
-
-  sums[count]
-}
-
-// For each worker, how far each of its copies has got.
-fn Cluster.positions(self) -> List<Map<TaskId, Size>> {
-  @workers.map(each => {
-    Map.of_pairs(each.replicas.map((task, held) => (task, held.totals.position)))
-  })
-}
-
-// Whether the worker crashed too recently for all that it had sent to have arrived.
-fn Cluster.has_just_crashed(self, id: WorkerId) -> Bool {
-  @scenario.script.events.any(event => {
-    event.kind is :on(worker, :crash | :wipe)
-      and worker == id
-      and 0 < @now - event.at <= @scenario.policy.max_delay
-  })
-}
-
-// Whether the task's owner was ready to process input in the last tick, even if it was cut off.
-fn Cluster.is_ready(self, task: TaskId) -> Bool {
-  @workers[@partitions[task].owner].replicas.get(task)?.role(max(@now - 1, 0)) == :running
-}
-
-fn Watcher.step(edit self) {
-  rules = @cluster.scenario.policy
-  tasks = @cluster.scenario.tasks
-  positions = @cluster.positions()
-  was_running =
-    List.filled_by(tasks, task => @cluster.now == 0 or @cluster.running_copy(task) is not none)
-  was_ready = List.filled_by(tasks, task => @cluster.is_ready(task))
-  step = @cluster.step()
-  @handovers.extend(step.handovers)
-  @replayed += step.warmed + step.rebuilt
-  @warmed += step.warmed
-
-  for event in step.events {
-    if event.kind is :budget(limit) { @budget = limit }
-  }
-
-  expect @cluster.warming_copies().size <= @budget
-  if @budget == 0 { expect step.warmed == 0 }
-  @follow_drains(step, positions)
-
-  // Unless messages are lost, a task that was really running always counts as healthy. One that has
-  // just come back on the network may not have been heard yet.
-  is_reliable = @cluster.scenario.faults.loss == 0
-    and not @cluster.scenario.script.events.any(event => event.kind is :on(_, :heal))
-
-  for moved in step.handovers {
-    end = @cluster.partitions[moved.task].changes.end()
-    @moved_at_end[moved.task] = end
-    is_healthy = moved.health is :running or (is_reliable and was_running[moved.task])
-
-    // A task that has just resumed isn't healthy until its first commit reaches the log. That may
-    // have to wait for a reply.
-    is_fresh = moved.health is :rebuilding(_)
-      and @down_at.get(moved.task) is some(tick)
-      and step.at - tick <= rules.round_trip() + rules.max_delay
-    expect is_fresh or not (is_healthy and @drained.has(moved.to))
-    if is_healthy and not @cluster.has_just_crashed(moved.to) {
-      expect end - (positions[moved.to].get(moved.task) else 0) <= rules.max_lag
-    }
-  }
-
-  arrived = @cluster.scenario.history + @cluster.scenario.input_rate * @cluster.now
-  expect @cluster.partitions.all(each => each.changes.end() <= arrived)
-
-  // A task that resumes, after a move or a crash, has replayed all that the log holds right now.
-  for task, each in @cluster.partitions {
-    if @cluster.is_ready(task) and not was_ready[task] {
-      expect @cluster.workers[each.owner].replicas[task].totals.position == each.changes.end()
-    }
-  }
-
-  for task in 0..tasks {
-    totals = @cluster.running_copy(task)?.totals else {
-      @downtime += 1
-      @down_at[task] = step.at
-      continue
-    }
-
-    expect totals.by_key == @plain_totals(task, totals.position)
-
-    // A task that resumes after a move has replayed all that the log held when it moved.
-    expect totals.position >= @moved_at_end[task]
-  }
-}
-
-// `before` has the copies' positions at the start of the step.
-fn Watcher.follow_drains(edit self, step: Step, before: [Map<TaskId, Size>]) {
-  var wiped = Set<WorkerId>()
-  for event in step.events {
-    if event.kind is :on(id, :wipe) { wiped.add(id) }
-    if event.kind is :on(id, :drain) { @drained.add(id) }
-    if event.kind is :on(id, :undrain) {
-      _ = @drained.swap_remove(id)
-      _ = @gone.swap_remove(id)
-    }
-  }
-
-  // A worker that has left gets no task and replays nothing, and a crash costs it nothing.
-  after = @cluster.positions()
-  for id in @gone {
-    expect step.handovers.all(moved => moved.to != id)
-    expect after[id] == if wiped.has(id) { Map() } else { before[id] }
-  }
-
-  idle = @drained.filter(id => @cluster.partitions.all(each => each.owner != id))
-  expect idle.has_all(@gone)
-  expect step.leavers == idle.difference(@gone).keys().sorted()
-  @gone = idle
-}
-
-fn Watcher.run(edit self, ticks: Size) {
-  for _ in 0..ticks { @step() }
-}
-
-// Runs until no task has moved for this many ticks.
-fn Watcher.run_to_lull(edit self, ticks: Size) {
-  // Even load never needs more moves than there are tasks.
-  for _ in 0..=@cluster.scenario.tasks {
-    moves = @handovers.size
-    @run(ticks)
-    if @handovers.size == moves { return }
-  }
-
-  panic("tasks keep moving")
-}
-
-// An unfinished drain counts as uneven.
-fn Cluster.is_even(self) -> Bool {
-  if @machines.any(machine => machine.standing is :draining) { return false }
-  loads = @loads().filter_map(load => load)
-  loads.all(a => loads.all(b => a - b <= 1))
-}
-
-fn Cluster.is_all_running(self) -> Bool {
-  @partitions.all(each => @running_copy(each.changes.task) is not none)
-}
-
-fn Watcher.expect_settled(self) {
-  expect @cluster.is_even()
-  expect @cluster.warming_copies().is_empty()
-  @expect_running()
-}
-
-// Every task runs, and no input has waited more than two round trips to be committed.
-fn Watcher.expect_running(self) {
-  scenario = @cluster.scenario
-  for task, each in @cluster.partitions {
-    expect @cluster.running_copy(task) is not none
-    waiting = each.arrived - each.changes.end()
-    expect waiting <= 2 * scenario.policy.round_trip() * scenario.input_rate
-  }
-}
+import ./watcher { Watcher, positions_in }
 
 fn scenario_of(words: Str) -> Scenario {
   events = words.words().map(word => Event.read(word) else panic("not an event"))
@@ -349,8 +160,9 @@ test "a tight lag may keep the load uneven, but stops no task" (seed: Int, max_l
   watcher.expect_running()
 
   // If the load is uneven, it's only the lag that's in the way: a copy is right behind the log.
-  expect watcher.cluster.is_even() or watcher.cluster.warming_copies().any(((task, id)) => {
-    watcher.cluster.partitions[task].changes.end() - watcher.cluster.positions()[id][task] <= ample
+  expect watcher.is_even() or watcher.cluster.warming_copies().any(((task, id)) => {
+    watcher.cluster.partitions[task].changes.end() - positions_in(watcher.cluster)[id][task]
+      <= ample
   })
 }
 
@@ -379,9 +191,9 @@ test "the load becomes even on a network that stays bad" (seed: Int, loss: Loss)
   // A run of losses can unsettle it again, so this asks for a spell of two timeouts.
   var calm = 0
   while calm < 2 * scenario.policy.timeout() {
-    expect watcher.cluster.now < scenario.script.ticks
+    expect watcher.now < scenario.script.ticks
     watcher.step()
-    calm = if watcher.cluster.is_even() and watcher.cluster.is_all_running() { calm + 1 } else { 0 }
+    calm = if watcher.is_even() and watcher.is_all_running() { calm + 1 } else { 0 }
   }
 }
 
@@ -433,7 +245,7 @@ test "from its very tick, a lower budget stops all but the first choices, which 
 
   // Among equal moves, the lowest task is chosen first.
   chosen = watcher.cluster.warming_copies().sorted()
-  before = watcher.cluster.positions()
+  before = positions_in(watcher.cluster)
   expect chosen.size == 3
   for _ in at..100 {
     watcher.step()
@@ -441,7 +253,7 @@ test "from its very tick, a lower budget stops all but the first choices, which 
   }
 
   for (task, id) in chosen[limit..] {
-    expect watcher.cluster.positions()[id][task] == before[id][task] > 0
+    expect positions_in(watcher.cluster)[id][task] == before[id][task] > 0
   }
 
   watcher.run(10)
@@ -629,7 +441,7 @@ test "a copy whose real lag keeps within the allowed lag soon gets its task" (
 
     expect cluster.now - (within_since else cluster.now) <= patience
     _ = cluster.step()
-    positions.push(cluster.positions()[taker].get(task) else 0)
+    positions.push(positions_in(cluster)[taker].get(task) else 0)
   }
 }
 
@@ -658,12 +470,12 @@ fn failover(seed: Int, events: Str) -> Scenario {
 fn end_of_outage(scenario: Scenario) -> Tick {
   var watcher = Watcher.new(scenario)
   watcher.run(100)
-  while not watcher.cluster.is_all_running() {
-    expect watcher.cluster.now < 2000
+  while not watcher.is_all_running() {
+    expect watcher.now < 2000
     watcher.step()
   }
 
-  watcher.cluster.now
+  watcher.now
 }
 
 // Time for reports, a round, an order, a bid and the first records.
