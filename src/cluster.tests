@@ -371,6 +371,9 @@ test "once the last change of workers is known, every move brings the load close
     seed,
   })
 
+  // Here a bid can follow so closely on a move that the log has yet to hear of the resume.
+  watcher.lets_drains_win_fresh_tasks = true
+
   // By then the coordinator has heard of the change, and of how the bids that it called off ended,
   // and those that it ordered meanwhile have arrived.
   watcher.run(at + 4 * report_every + 6 * max_delay)

@@ -6,7 +6,8 @@ import ./policy { Tick, WorkerId }
 
 pub type Watcher {
   pub cluster: Cluster,
-  pub readonly now: Tick = 0,  // the tick to run next
+  pub lets_drains_win_fresh_tasks: Bool = false,  // This loosens the check of rule 9.
+  pub readonly now: Tick = 0,                     // the tick to run next
   pub readonly handovers: List<Handover> = [],
   pub readonly downtime: Size = 0,
   pub readonly replayed: Size = 0,
@@ -161,7 +162,7 @@ fn Watcher.expect_idle_drains_to_end(self, step: Step) {
 
 // Rule 9.
 fn Watcher.expect_no_healthy_task_for_a_drain(self, moved: Handover, before: Before, at: Tick) {
-  if @is_fresh(moved, at) { return }
+  if @lets_drains_win_fresh_tasks and @is_fresh(moved, at) { return }
   expect not (@was_healthy(moved, before) and @drained.has(moved.to))
 }
 
