@@ -2,19 +2,10 @@
 import random
 import ./balance { Balance }
 import ./events { Action }
-import ./samples { ample_lag, each_scenario, with_budgets, with_events }
-import ./watcher { Watcher, positions_in }
-
-fn scenario_of(words: Str) -> Scenario {
-  events = words.words().map(word => Event.read(word) else panic("not an event"))
-  Scenario {
-    script: Script.new(2, 1000, events) catch e { panic("{e.event} can't happen") },
-    tasks: 6,
-    history: 2000,
-    input_rate: 1,
-    policy: Policy { max_lag: 20, budget: 1, replay_rate: 40, checkpoint_every: 10 },
-  }
+import ./samples {
+  Between, ample_lag, each_scenario, failover, scenario_of, script_of, with_budgets, with_events,
 }
+import ./watcher { Watcher, positions_in }
 
 fn settle(scenario: Scenario) -> Watcher {
   var watcher = Watcher.new(scenario)
@@ -124,13 +115,10 @@ test "the rules hold through any faults, and the cluster settles once they stop"
   recover(each_scenario(seed, calm_from: 300, ticks: 1500)).expect_settled()
 }
 
-type Delay = Int where 2 <= it <= 8
-type Gap = Int where 0 <= it <= 3
-
 test "the rules hold when workers restart before their last messages arrive" (
   seed: Int,
-  delay: Delay,
-  gap: Gap,
+  delay: Between<2, 8>,
+  gap: Between<0, 3>,
 ) {
   set_time_limit(120s)
   restarts = List.filled_by(12, n => "crash:{n % 2}@{n * 29} restart:{n % 2}@{n * 29 + gap}")
@@ -145,9 +133,10 @@ test "the rules hold when workers restart before their last messages arrive" (
   watcher.expect_settled()
 }
 
-type Tight = Int where 0 <= it <= 12
-
-test "a tight lag may keep the load uneven, but stops no task" (seed: Int, max_lag: Tight) {
+test "a tight lag may keep the load uneven, but stops no task" (
+  seed: Int,
+  max_lag: Between<0, 12>,
+) {
   set_time_limit(120s)
   var scenario = each_scenario(seed, calm_from: 300, ticks: 1500)
   scenario.policy.max_lag = max_lag
@@ -166,7 +155,10 @@ test "a tight lag may keep the load uneven, but stops no task" (seed: Int, max_l
   })
 }
 
-test "with no budget nothing warms, and every task still recovers" (seed: Int, max_lag: Tight?) {
+test "with no budget nothing warms, and every task still recovers" (
+  seed: Int,
+  max_lag: Between<0, 12>?,
+) {
   set_time_limit(120s)
   var scenario = each_scenario(seed, calm_from: 300, ticks: 1500)
   scenario.policy.budget = 0
@@ -179,9 +171,7 @@ test "with no budget nothing warms, and every task still recovers" (seed: Int, m
   expect watcher.handovers.size == moves and watcher.warmed == 0
 }
 
-type Loss = Int where 5 <= it <= 30
-
-test "the load becomes even on a network that stays bad" (seed: Int, loss: Loss) {
+test "the load becomes even on a network that stays bad" (seed: Int, loss: Between<5, 30>) {
   set_time_limit(120s)
   var scenario = each_scenario(seed, calm_from: 300, ticks: 3000)
   scenario.faults.loss = loss
@@ -197,12 +187,10 @@ test "the load becomes even on a network that stays bad" (seed: Int, loss: Loss)
   }
 }
 
-type Leaving = Int where 1 <= it <= 3
-
 test "drains move the drained workers' tasks once each, and no others" (
   seed: Int,
-  delay: Delay,
-  leaving: Leaving,
+  delay: Between<2, 8>,
+  leaving: Between<1, 3>,
 ) {
   set_time_limit(120s)
   events: List<Event> = List.filled_by(leaving, id => Event { at: 30, kind: :on(id, :drain) })
@@ -222,11 +210,9 @@ test "drains move the drained workers' tasks once each, and no others" (
   expect watcher.handovers.all(moved => moved.from < leaving)
 }
 
-type Few = Int where 0 <= it <= 3
-
 test "the rules hold however the budget changes, and the last one decides how it ends" (
   seed: Int,
-  last: Few,
+  last: Between<0, 3>,
 ) {
   set_time_limit(120s)
   watcher = recover(with_budgets(each_scenario(seed, calm_from: 300, ticks: 1500), 300, last))
@@ -279,15 +265,17 @@ test "tasks that are down recover just as soon, whenever the budget goes to 0" {
   expect downtimes[1] <= downtimes[0]
 }
 
-type Early = Int where 0 <= it < 300
-
 // What happens in each of the first ticks, apart from the events themselves.
 fn course_of(scenario: Scenario, ticks: Size) -> List<(Step, List<(TaskId, WorkerId)>)> {
   var cluster = Cluster.new(scenario)
   List.filled_by(ticks, _ => (Step { ..cluster.step(), events: [] }, cluster.warming_copies()))
 }
 
-test "a budget event changes nothing before its tick" (seed: Int, at: Early, limit: Few) {
+test "a budget event changes nothing before its tick" (
+  seed: Int,
+  at: Between<0, 299>,
+  limit: Between<0, 3>,
+) {
   set_time_limit(120s)
   scenario = each_scenario(seed, calm_from: 300, ticks: 400)
   changed = with_events(scenario, [Event { at, kind: :budget(limit) }])
@@ -296,8 +284,8 @@ test "a budget event changes nothing before its tick" (seed: Int, at: Early, lim
 
 test "a budget event that's undone at its own tick changes nothing" (
   seed: Int,
-  at: Early,
-  limit: Few,
+  at: Between<0, 299>,
+  limit: Between<0, 3>,
 ) {
   set_time_limit(120s)
   scenario = each_scenario(seed, calm_from: 300, ticks: 400)
@@ -306,18 +294,13 @@ test "a budget event that's undone at its own tick changes nothing" (
   expect course_of(with_events(scenario, events), 400) == course_of(scenario, 400)
 }
 
-type Survivors = Int where 2 <= it <= 5
-type Share = Int where 1 <= it <= 4
-type Wait = Int where 1 <= it <= 6
-type Soon = Int where 0 <= it <= 20
-
 test "however crashes and reports fall, no worker gets two more rebuilds than another" (
   seed: Int,
-  survivors: Survivors,
-  share: Share,
-  max_delay: Wait,
-  report_every: Wait,
-  second_crash: Soon?,
+  survivors: Between<2, 5>,
+  share: Between<1, 4>,
+  max_delay: Between<1, 6>,
+  report_every: Between<1, 6>,
+  second_crash: Between<0, 20>?,
 ) {
   set_time_limit(120s)
   crashes = [some(0), second_crash].filter_map(after => after)
@@ -346,8 +329,8 @@ test "however crashes and reports fall, no worker gets two more rebuilds than an
 
 test "once the last change of workers is known, every move brings the load closer to even" (
   seed: Int,
-  max_delay: Wait,
-  report_every: Wait,
+  max_delay: Between<1, 6>,
+  report_every: Between<1, 6>,
 ) {
   set_time_limit(120s)
 
@@ -391,8 +374,6 @@ fn Cluster.moves_from_even(self) -> Size {
   Balance.of(loads, stranded: @partitions.size - loads.sum()).moves_needed
 }
 
-type Interval = Int where 1 <= it <= 12
-
 // The lag that the log would find in each of this copy's requests that arrive in the next tick, if
 // they were bids. `positions` has how far the copy had got at each earlier tick.
 fn Cluster.arriving_lags(self, task: TaskId, id: WorkerId, positions: [Size]) -> List<Int> {
@@ -409,7 +390,7 @@ fn Cluster.arriving_lags(self, task: TaskId, id: WorkerId, positions: [Size]) ->
 
 test "a copy whose real lag keeps within the allowed lag soon gets its task" (
   seed: Int,
-  report_every: Interval,
+  report_every: Between<1, 12>,
 ) {
   set_time_limit(120s)
 
@@ -420,7 +401,7 @@ test "a copy whose real lag keeps within the allowed lag soon gets its task" (
 
   // Replay may be too slow ever to gain on the log.
   var cluster = Cluster.new(Scenario {
-    script: scenario_of(events).script,
+    script: script_of(events),
     tasks: 2,
     history: rng.below(20),
     input_rate: 2,
@@ -448,27 +429,6 @@ test "a copy whose real lag keeps within the allowed lag soon gets its task" (
   }
 }
 
-// Worker 0 crashes at tick 20, and its tasks have failed over by tick 70. Nothing may warm.
-fn failover(seed: Int, events: Str) -> Scenario {
-  var rng = random.new(seed)
-  workers = rng.between(2, 6)
-  Scenario {
-    script: Script.new(workers, 1000, scenario_of("crash:0@20 {events}").script.events),
-    tasks: workers * rng.between(1, 5),
-    history: rng.between(100, 600),
-    input_rate: 1,
-    policy: Policy {
-      max_lag: [0, 50, 1_000_000][rng.below(3)],
-      budget: 0,
-      replay_rate: 5,
-      report_every: rng.between(1, 5),
-      checkpoint_every: 1000,
-      max_delay: rng.between(1, 3),
-    },
-    seed,
-  }
-}
-
 // The tick from which every task is running again.
 fn end_of_outage(scenario: Scenario) -> Tick {
   var watcher = Watcher.new(scenario)
@@ -493,7 +453,7 @@ test "with no budget and any allowed lag, tasks that are down soon reach a good 
     scenario.tasks = 40
     scenario.history = 25
     scenario.policy.replay_rate = 3
-    scenario.script = scenario_of("crash:0@5 restart:0@100").script
+    scenario.script = script_of("crash:0@5 restart:0@100")
   }
 
   // Worker 0 has to replay no more than what came between its checkpoint at tick 0 and its crash.
@@ -502,11 +462,9 @@ test "with no budget and any allowed lag, tasks that are down soon reach a good 
   expect end_of_outage(scenario) <= 100 + records / rules.replay_rate + 2 * rules.handover_time()
 }
 
-type Stale = Int where 1 <= it <= 15
-
 test "however old its copies are, a worker that returns doesn't make the outage longer" (
   seed: Int,
-  input_rate: Stale,
+  input_rate: Between<1, 15>,
 ) {
   set_time_limit(120s)
   alone = Scenario { ..failover(seed, ""), input_rate }

@@ -1,7 +1,7 @@
 // These tests run the real main on a simulated machine.
 import server/scenarios { CommandResult, run_command }
 import ./recount { Recount }
-import ./samples { each_scenario, with_budgets }
+import ./samples { Between, each_scenario, with_budgets }
 
 // With no new input, and every message taking one tick, the numbers can be worked out by hand.
 const small = "--workers 1 --tasks 2 --history 100 --input-rate 0 --replay-rate 10 --max-lag 0 --delay 1 --report-every 1"
@@ -223,14 +223,11 @@ fn rows_of(section: Str) -> List<Text> {
 
 fn shown(number: Size?) -> Text { number.map(known => known.with_commas()) else "-" }
 
-type Few = Int where 0 <= it <= 3
-type Ticks = Int where 1 <= it <= 400
-
 test "the printed numbers agree with a second count" (
   seed: Int,
-  ticks: Ticks,
-  budget: Few,
-  max_lag: Few?,
+  ticks: Between<1, 400>,
+  budget: Between<0, 3>,
+  max_lag: Between<0, 3>?,
 ) with scenarios {
   set_time_limit(120s)
   var scenario = each_scenario(seed, calm_from: ticks - 1, ticks: ticks)

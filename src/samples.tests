@@ -1,9 +1,50 @@
-// Random scenarios, for the tests of whole clusters and of the command.
+// Scenarios, fixed and random, for the tests of whole clusters and of the command.
 import random
 import ./cluster { Scenario }
 import ./events { Action, Event, Machine, Script }
 import ./network { Faults }
 import ./policy { Count, Policy, Tick }
+
+// The range that a test's parameter is drawn from, with both its ends.
+pub type Between<low, high> = Int where low <= it <= high
+
+// The events are written as on the command line.
+pub fn script_of(words: Str, workers: Size = 2) -> Script {
+  events = words.words().map(word => Event.read(word) else panic("not an event"))
+  Script.new(workers, 1000, events) catch e { panic("{e.event} can't happen") }
+}
+
+// Two workers with three tasks each, and a budget of one.
+pub fn scenario_of(words: Str) -> Scenario {
+  Scenario {
+    script: script_of(words),
+    tasks: 6,
+    history: 2000,
+    input_rate: 1,
+    policy: Policy { max_lag: 20, budget: 1, replay_rate: 40, checkpoint_every: 10 },
+  }
+}
+
+// Worker 0 crashes at tick 20, and its tasks have failed over by tick 70. Nothing may warm.
+pub fn failover(seed: Int, events: Str) -> Scenario {
+  var rng = random.new(seed)
+  workers = rng.between(2, 6)
+  Scenario {
+    script: script_of("crash:0@20 {events}", workers),
+    tasks: workers * rng.between(1, 5),
+    history: rng.between(100, 600),
+    input_rate: 1,
+    policy: Policy {
+      max_lag: [0, 50, 1_000_000][rng.below(3)],
+      budget: 0,
+      replay_rate: 5,
+      report_every: rng.between(1, 5),
+      checkpoint_every: 1000,
+      max_delay: rng.between(1, 3),
+    },
+    seed,
+  }
+}
 
 // Random events up to `ticks`, which leave at least worker 0 working.
 fn random_events(edit rng: random.Rng, workers: Size, ticks: Tick) -> List<Event> {
