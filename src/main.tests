@@ -28,6 +28,10 @@ test "with no arguments, a fourth worker joins three busy ones" with scenarios {
   with_tool(() => expect_golden("default", ""))
 }
 
+const readme: Str = embed "../README.md"
+
+test "the README shows that run as it is" { expect readme.contains(golden("default")) }
+
 test "a seed gives the same run on a network that loses and repeats messages" with scenarios {
   events = "join@0 crash:1@60 restart:1@130"
   options = "--tasks 6 --history 2000 --loss 20 --duplicates 20 --seed 7 --ticks 300"
