@@ -14,7 +14,7 @@ pub fn choose_runners(view: View, slack: Size) -> Map<TaskId, WorkerId> {
   // The rebuilds that are under way come first, so that the orphans can go around them.
   var backlogs = Backlogs.of(view, slack), runners = Map<TaskId, WorkerId>()
   for task, status in view.tasks {
-    invariant every done, _ in runners { done < task }
+    invariant every done, _ in runners { done < task and not view.is_orphan(done) }
     invariant every done in 0..task { is_left_alone(view, runners, done) }
 
     if view.is_orphan(task) { continue }
@@ -126,8 +126,10 @@ fn Backlogs.place_rebuild(edit self, view: View, task: TaskId) -> WorkerId? {
 
 // Gives each orphan to the worker that would have the least to replay, and counts it there.
 fn Backlogs.place_orphans(edit self, view: View, edit runners: Map<TaskId, WorkerId>) {
+  // So no task is placed twice.
+  proved require every task, _ in runners { task < view.tasks.size and not view.is_orphan(task) }
   claim every task in 0..view.tasks.size {
-    view.tasks[task].health is :silent or runners.get(task) == (old runners).get(task)
+    view.is_orphan(task) or runners.get(task) == (old runners).get(task)
   }
 
   orphans = view.orphans()
