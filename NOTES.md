@@ -58,8 +58,8 @@ There are none.
 
 ### The budget and its slots
 - A free slot goes to a move off a draining worker before any other.
-- A warm-up keeps its slot while its move still helps, even if it can't get within the allowed lag.
-  Its task then stays where it is, and a drain waits for it.
+- Unless the budget is lowered, a warm-up keeps its slot while its move still helps, even if it
+  can't get within the allowed lag. Its task then stays where it is, and a drain waits for it.
 - A slot stays taken for two report intervals and one delay after its last order, even if its
   warm-up has ended, since the coordinator can't be sure of that.
 - A budget event holds until the next. Its N has the range of `--budget`, and may repeat the present
@@ -72,15 +72,14 @@ There are none.
 ### Recovery
 - A silent owner's task goes to the worker that would have the least to replay, counting the other
   tasks that it's rebuilding or has been told to bid for, even if that makes the load uneven. So a
-  busy worker can be passed over for one with no copy, and then take the task back
-  (`join@0 crash:0@140 crash:3@140`).
+  busy worker with a better copy can be passed over, even for one with none, and then take the task
+  back (`join@0 crash:0@140 crash:3@140`).
 - A task that is being rebuilt after a crash or a failover is taken over by a copy that is further
   on, if that worker would then have less to replay than the owner has now, counting all that each
   is rebuilding. Tasks are considered by number, and each goes where there would be least to replay.
   It's the same under "move at once".
 - Either kind of task may go to a draining worker, which must then hand it on. When the records to
-  replay are equal, a staying worker wins. After that, a failover goes to the emptier worker, and
-  any other tie to the lowest number.
+  replay are equal, a staying worker wins. For a takeover, the lowest number then does.
 - A takeover is taken to need a report interval and two round trips. The task stays if its owner
   will have resumed it by then, or will by then have no more to replay in all than the copy has.
 - If the copy is beyond the allowed lag, and the owner has fetched as far, the owner is first told

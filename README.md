@@ -182,8 +182,8 @@ itself:
 - The log accepts any bid within the allowed lag that isn't out of date, unless it's from a worker
   that has left, or from a draining one for a healthy task.
 - The log's reply gives the true owner and end, as they are when it's sent. A copy believes only the
-  reply to its open request, and forgets it in a crash. It resumes only when that reply named it the
-  owner, and it has replayed all that the log then held.
+  reply to its open request, and forgets it in a crash. It resumes only when the last such reply
+  named it the owner, and it has replayed all that the log then held.
 
 **It's only tested** that a task which resumes has replayed all that the log holds at that very
 tick, and that no message takes longer than `--delay`. It's also only tested that a task which is
