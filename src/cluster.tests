@@ -3,7 +3,8 @@ import random
 import ./balance { Balance }
 import ./events { Action }
 import ./samples {
-  Between, ample_lag, each_scenario, failover, scenario_of, script_of, with_budgets, with_events,
+  Between, ample_lag, draining_scenario, each_scenario, failover, scenario_of, script_of,
+  with_budgets, with_events,
 }
 import ./watcher { Watcher, positions_in }
 
@@ -491,4 +492,19 @@ test "the load becomes even on a network that stays bad" (seed: Int, loss: Betwe
     watcher.step()
     calm = if watcher.is_even() and watcher.is_all_running() { calm + 1 } else { 0 }
   }
+}
+
+// A long search found this run. The rules allow what it does, and the stricter check doesn't.
+test "a draining worker may win a task that has resumed, before the log has heard so" {
+  var watcher = Watcher.new(draining_scenario(-5709591, calm_from: 300, ticks: 1500))
+  watcher.lets_drains_win_fresh_tasks = true
+  watcher.run(167)
+  expect watcher.cluster.running_copy(1) is not none
+  watcher.step()
+  expect watcher.cluster.machines[4].standing == :draining
+  expect watcher.handovers.last()
+    == Handover { task: 1, from: 2, to: 4, lag: 0, health: :rebuilding(957) }
+
+  watcher.run(1500 - watcher.now)
+  watcher.expect_settled()
 }

@@ -143,6 +143,10 @@ pub fn with_events(scenario: Scenario, more: [Event]) -> Scenario {
   }
 }
 
+pub fn draining_scenario(seed: Int, calm_from: Tick, ticks: Size) -> Scenario {
+  with_drains(random_scenario(seed, calm_from, ticks), calm_from)
+}
+
 // A random scenario, which is tried both without drains and with them.
 pub fn each_scenario(seed: Int, calm_from: Tick, ticks: Size) -> Scenario {
   scenario = random_scenario(seed, calm_from, ticks)

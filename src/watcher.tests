@@ -160,7 +160,8 @@ fn Watcher.expect_idle_drains_to_end(self, step: Step) {
   expect step.leavers == idle.difference(@gone).keys().sorted()
 }
 
-// Rule 9.
+// Rule 9. Unless it's loosened, this asks more than the rule does, since it takes a task that has
+// only just resumed for healthy. A long search can find a run where that matters.
 fn Watcher.expect_no_healthy_task_for_a_drain(self, moved: Handover, before: Before, at: Tick) {
   if @lets_drains_win_fresh_tasks and @is_fresh(moved, at) { return }
   expect not (@was_healthy(moved, before) and @drained.has(moved.to))
