@@ -264,7 +264,9 @@ owns a task.
 - A worker that has left has saved its copies and does nothing more, and its leaving sets off no
   extra moves.
 - A task that is really running doesn't move to a draining worker unless it has only just resumed,
-  on a network that loses nothing and with no worker just back from a cut.
+  on a network that loses nothing and with no worker just back from a cut. Most of the tests don't
+  allow even that exception, which is more than the rules ask, so a long search with
+  `stet test --for` can fail on a rare seed.
 
 ### The output and the speed
 
